@@ -1,0 +1,91 @@
+// A naming question shows a specimen, which is a sprig that keeps clear of every border between
+// terms.
+import random { Rng }
+
+import ./glossary { Term, stated, term_of }
+import ./plants { Plant }
+import ./span { Span, span }
+import ./sprig { Dial, Feature, Sprig }
+
+// How far a specimen stays from a border. Leaves are counted, so they have no borderline cases.
+pub table margin(dial: Dial) -> Int {
+  :width  => 4
+  :widest => 5
+  :depth  => 3
+  :teeth  => 10
+  :tip    => 10
+  :leaves => 0
+}
+
+// A term's range without its margins. The end of a dial isn't a border, so it needs none.
+pub fn heartland(term: Term, dial: Dial) -> Span {
+  claim stated(term, dial).low <= result.low <= result.high <= stated(term, dial).high
+
+  range = stated(term, dial)
+  span(
+    if range.low == dial.range.low { range.low } else { range.low + margin(dial) },
+    if range.high == dial.range.high { range.high } else { range.high - margin(dial) },
+  )
+}
+
+// Whether a sprig is clear of the borders in this feature.
+pub fn is_clear(sprig: Sprig, feature: Feature) -> Bool {
+  term = term_of(sprig, feature)
+  Dial.all.all(dial => heartland(term, dial).has(sprig.at(dial)))
+}
+
+// Only this file can make a specimen, and each one that it makes has to keep the claim.
+pub type Specimen { pub readonly sprig: Sprig }
+  claim every feature: Feature { is_clear(@sprig, feature) }
+
+// Moves a sprig away from any border that it's near, without changing what it's called.
+pub fn Specimen.near(rough: Sprig) -> Specimen {
+  claim every feature: Feature { term_of(result.sprig, feature) == term_of(rough, feature) }
+  claim every dial: Dial {
+    if is_clear(rough, dial.feature) { result.sprig.at(dial) == rough.at(dial) }
+  }
+
+  sprig = Sprig.from_dials(dial => {
+    heartland(term_of(rough, dial.feature), dial).nearest(rough.at(dial))
+  })
+
+  prove term_of(rough, :shape).covers(sprig) and term_of(rough, :edge).covers(sprig)
+  prove term_of(rough, :tip).covers(sprig) and term_of(rough, :arrangement).covers(sprig)
+  Specimen { sprig }
+}
+
+// Someone who misjudges a specimen by as much as a margin, on every dial at once, still has the
+// right name for it.
+pub proof fn forgives_a_misjudgment(specimen: Specimen, seen: Sprig, feature: Feature) {
+  require every dial: Dial {
+    (seen.at(dial) - specimen.sprig.at(dial)).abs() <= margin(dial)
+  }
+
+  claim term_of(seen, feature) == term_of(specimen.sprig, feature)
+}
+
+// The glossary's own picture of a term: the middle of its heartland, on an otherwise plain sprig.
+pub fn example(term: Term) -> Sprig {
+  claim term.covers(result) and is_clear(result, term.feature)
+
+  Sprig.from_dials(dial => {
+    if stated(term, dial) == dial.range {
+      Sprig {}.at(dial)
+    } else {
+      heartland(term, dial).middle()
+    }
+  })
+}
+
+// A sprig of this plant. It differs each time, so that there's no one picture to memorise, but it
+// strays at most halfway from the glossary's example, so that it still looks like a real leaf.
+pub fn Specimen.pick(plant: Plant, edit rng: Rng) -> Specimen {
+  var sprig = Sprig {}
+  for dial in Dial.all {
+    term = plant.term_for(dial.feature)
+    range = heartland(term, dial)
+    sprig = sprig.turned(dial, (example(term).at(dial) + rng.between(range.low, range.high)) / 2)
+  }
+
+  Specimen.near(sprig)
+}
