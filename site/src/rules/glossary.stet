@@ -49,7 +49,7 @@ pub table stated(term: Term, dial: Dial) -> Span {
   :acute                           | :tip    => span(45, 89)
   :obtuse                          | :tip    => span(90, 164)
   :truncate                        | :tip    => span(165, 195)
-  :emarginate                      | :tip    => span(196, 250)
+  :emarginate                      | :tip    => span(196, 300)
   :alternate                       | :leaves => span(1, 1)
   :opposite                        | :leaves => span(2, 2)
   :whorled                         | :leaves => span(3, 5)

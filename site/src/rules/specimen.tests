@@ -7,7 +7,7 @@ test "a sprig on a border is moved clear of it, on its own side" {
 }
 
 test "the end of a dial isn't a border" {
-  extreme = Sprig { width: 100, widest: 20, depth: 60, teeth: 0, tip: 250, leaves: 5 }
+  extreme = Sprig { width: 100, widest: 20, depth: 60, teeth: 0, tip: 300, leaves: 5 }
   expect Specimen.near(extreme).sprig == extreme
 }
 

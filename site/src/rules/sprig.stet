@@ -17,7 +17,7 @@ pub table Dial | feature: Feature | range: Span {
   widest       | :shape           | span(20, 80)
   depth        | :edge            | span(0, 60)
   teeth        | :edge            | span(0, 100)
-  tip          | :tip             | span(10, 250)
+  tip          | :tip             | span(10, 300)
   leaves       | :arrangement     | span(1, 5)
 }
 
@@ -31,7 +31,7 @@ pub data Sprig {
   // The teeth are rounded at 0, point outward at 50 and point forward at 100.
   teeth: Int = 15,
   // The angle inside the tip, in degrees. Past 180, it's a notch.
-  tip: Int = 110,
+  tip: Int = 130,
   // How many leaves grow from each node of the stem.
   leaves: Int = 1,
 }
@@ -39,7 +39,7 @@ pub data Sprig {
     and 20 <= widest <= 80
     and 0 <= depth <= 60
     and 0 <= teeth <= 100
-    and 10 <= tip <= 250
+    and 10 <= tip <= 300
     and 1 <= leaves <= 5
 
 Sprig is Json
