@@ -1,0 +1,36 @@
+svg {
+  display: block;
+  width: 100%;
+  height: auto;
+  overflow: visible;
+}
+
+path {
+  stroke-linecap: round;
+  stroke-linejoin: round;
+}
+
+.blade {
+  fill: var(--leaf);
+  stroke: var(--leaf-ink);
+  stroke-width: 1.25;
+  vector-effect: non-scaling-stroke;
+}
+
+.behind .blade { fill: var(--leaf-behind) }
+.fold { fill: #0c2a1a; opacity: 0.13 }
+.veins { fill: none; stroke: var(--vein); stroke-width: 0.9; opacity: 0.55 }
+.midrib { fill: var(--vein) }
+.stalk { stroke: var(--stem); stroke-width: 4 }
+.placed .stalk { stroke-width: 7 }
+.placed .blade { stroke-width: 0.8 }
+.stem { fill: none; stroke: var(--stem); stroke-width: 5 }
+.node { fill: var(--stem) }
+.tape { fill: var(--tape); stroke: var(--rule); stroke-width: 0.75 }
+
+.lens {
+  overflow: hidden;
+  border: 2px solid var(--brass);
+  border-radius: 50%;
+  background: var(--glass);
+}

@@ -1,0 +1,72 @@
+// The pictures of leaves and sprigs. Their colours are in pictures.css.
+import ../drawing/blade
+import ../drawing/leaf
+import ../drawing/stem
+import ../rules/sprig { Sprig }
+
+// A leaf with its stalk. The blade begins at the origin, and points up.
+view Leaf(sprig: Sprig) {
+  <path class="stalk" d="M0,30 V0"/>
+  <path class="blade" d={leaf.outline_path(sprig)}/>
+  <path class="fold" d={leaf.half_path(sprig)}/>
+  <path class="veins" d={leaf.veins_path(sprig)}/>
+  <path class="midrib" d={leaf.midrib_path(sprig)}/>
+}
+
+pub view LeafPicture(sprig: Sprig) {
+  <svg class="leaf-picture" viewBox="-160 -315 320 355" aria-hidden="true">
+    <Leaf sprig={sprig}/>
+  </svg>
+}
+
+pub view SprigPicture(sprig: Sprig) {
+  <svg class="sprig-picture" viewBox="-160 -15 320 495" aria-hidden="true">
+    <Foliage sprig={sprig} is_behind={true}/>
+    <path class="stem" d={stem.path}/>
+    <Foliage sprig={sprig} is_behind={false}/>
+    for i, node in stem.nodes(sprig) key i {
+      <circle class="node" cx={node.x} cy={node.y} r="4.5"/>
+    }
+    <rect class="tape" x="-26" y="432" width="54" height="15" transform="rotate(-9 0 440)"/>
+  </svg>
+}
+
+view Foliage(sprig: Sprig, is_behind: Bool) {
+  for i, placed in stem.placements(sprig) if placed.is_behind == is_behind key i {
+    scale = placed.size / leaf.length
+    <g
+      class="placed"
+      class.behind={is_behind}
+      transform="translate({placed.node.x} {placed.node.y}) rotate({placed.lean}) scale({scale}) translate(0 -30)"
+    >
+      <Leaf sprig={sprig}/>
+    </g>
+  }
+}
+
+// The view through a hand lens, of a square with this centre and half this side.
+view Lens(sprig: Sprig, x: F64, y: F64, radius: F64) {
+  <svg
+    class="lens"
+    viewBox="{x - radius} {y - radius} {radius * 2.0} {radius * 2.0}"
+    aria-hidden="true"
+  >
+    <Leaf sprig={sprig}/>
+  </svg>
+}
+
+// A narrower leaf has smaller details, so it's magnified more.
+fn lens_radius(sprig: Sprig) -> F64 { 14.0 + 0.62 * F64(sprig.width) }
+
+pub view TipLens(sprig: Sprig) {
+  radius = lens_radius(sprig) * 1.25
+
+  <Lens sprig={sprig} x={0.0} y={radius * 0.55 - leaf.length} radius={radius}/>
+}
+
+pub view EdgeLens(sprig: Sprig) {
+  radius = lens_radius(sprig)
+  widest = blade.widest_point(sprig) * leaf.length
+
+  <Lens sprig={sprig} x={widest.x - radius * 0.25} y={-widest.y} radius={radius}/>
+}

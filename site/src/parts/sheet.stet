@@ -1,0 +1,18 @@
+// The herbarium sheet, with the sprig, one of its leaves and two close-ups.
+import ../rules/sprig { Dial, Sprig }
+import ../wording
+import ./pictures { EdgeLens, LeafPicture, SprigPicture, TipLens }
+
+pub view Sheet(sprig: Sprig) {
+  // Someone who can't see the drawing gets its measurements, which don't give its names away.
+  live measurements = Dial.all.map(dial => wording.reading(dial, sprig.at(dial))).join("; ")
+
+  <div class="sheet" role="img" aria-label="A sprig: {@measurements}">
+    <div class="whole-sprig"><SprigPicture sprig={sprig}/></div>
+    <div class="one-leaf"><LeafPicture sprig={sprig}/></div>
+    <div class="lenses">
+      <div><TipLens sprig={sprig}/>"tip"</div>
+      <div><EdgeLens sprig={sprig}/>"edge"</div>
+    </div>
+  </div>
+}

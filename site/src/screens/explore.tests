@@ -1,0 +1,47 @@
+import test_tabs { BrowserTab, css, open_tab }
+
+import ../drawing/leaf
+import ../rules/sprig { Dial }
+import ../wording
+
+with test_tabs
+
+fn open_explore() -> BrowserTab { open_tab("/") }
+
+test "the names follow the sliders" {
+  tab = open_explore()
+  expect tab.texts(css("dt")) == ["ovate", "serrate", "acute", "opposite"]
+  tab.type("Leaf width", "20")
+  tab.type("Widest point", "70")
+  tab.type("Tooth shape", "10")
+  tab.type("Tip", "180")
+  tab.type("Leaves at a node", "4")
+  expect tab.texts(css("dt")) == ["oblanceolate", "crenate", "truncate", "whorled"]
+}
+
+test "the drawing follows the sliders" {
+  tab = open_explore()
+  tab.type("Edge cuts", "40")
+  tab.type("Leaves at a node", "5")
+  drawn = Sprig { width: 46, widest: 32, depth: 40, teeth: 88, tip: 62, leaves: 5 }
+  expect tab.attribute(css(".one-leaf .blade"), "d") == leaf.outline_path(drawn)
+  expect tab.count(css(".sheet .node")) == 3 and tab.count(css(".sheet .placed")) == 15
+}
+
+test "each slider reaches every setting of its dial" {
+  tab = open_explore()
+  for dial in Dial.all {
+    for setting in dial.range.low..=dial.range.high {
+      tab.type(css("#dial-{dial.name}"), "{setting}")
+      expect tab.attribute(css("#dial-{dial.name}"), "aria-valuetext")
+        == wording.reading(dial, setting)
+    }
+  }
+}
+
+test "the tooth slider says why it does nothing to a smooth edge" {
+  tab = open_explore()
+  expect not tab.is_visible("Cut the edge to see its teeth")
+  tab.type("Edge cuts", "0")
+  expect tab.is_visible("Cut the edge to see its teeth")
+}

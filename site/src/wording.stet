@@ -1,0 +1,36 @@
+// How the page puts dials and their settings into words.
+import ./rules/span { Span, span }
+import ./rules/sprig { Dial }
+
+// A control's label and the words at its ends, none of which gives a glossary term away.
+pub data ControlWords { label: Text, low: Text, high: Text }
+
+pub fn control(dial: Dial) -> ControlWords {
+  (label, low, high) = match dial {
+    :width => ("Leaf width", "narrow", "broad")
+    :widest => ("Widest point", "near stalk", "near tip")
+    :depth => ("Edge cuts", "none", "deep")
+    :teeth => ("Tooth shape", "rounded", "saw-like")
+    :tip => ("Tip", "fine", "notched")
+    :leaves => ("Leaves at a node", "one", "five")
+  }
+
+  ControlWords { label, low, high }
+}
+
+pub fn reading(dial: Dial, value: Int) -> Text { range(dial, span(value, value)) }
+
+pub fn range(dial: Dial, values: Span) -> Text {
+  number = if values.low == values.high { "{values.low}" } else { "{values.low}–{values.high}" }
+  match dial {
+    :width => "{number}% as wide as long"
+    :widest => "widest {number}% of the way up"
+    :depth => "cut {number}% of the way to the midrib"
+    :teeth => "teeth at {number} from rounded (0) to saw-like (100)"
+    :tip => "tip angle {number}°"
+    :leaves => "{number} {if values.high == 1 { "leaf" } else { "leaves" }} at a node"
+  }
+}
+
+expect reading(:leaves, 1) == "1 leaf at a node"
+expect range(:width, span(13, 33)) == "13–33% as wide as long"
