@@ -1,4 +1,5 @@
 // A description is a choice of terms, and this file says how a sprig is marked against one.
+import ./borders { example }
 import ./glossary { Term, stated }
 import ./sprig { Dial, Feature, Sprig }
 
@@ -70,13 +71,13 @@ pub fn Description.accepts(self, sprig: Sprig) -> Bool {
   @marks(sprig).all(mark => mark.is_right)
 }
 
-// The least change to a sprig that makes it fit.
-pub fn Description.nearest(self, sprig: Sprig) -> Sprig {
+// The sprig with each feature that's wrong replaced by the glossary's example.
+pub fn Description.corrected(self, sprig: Sprig) -> Sprig {
   claim @accepts(result)
 
   Sprig.from_dials(dial => match @term_for(dial.feature) {
-    some(term) => term.nearest(sprig).at(dial)
-    none => sprig.at(dial)
+    some(term) if not term.covers(sprig) => example(term).at(dial)
+    else => sprig.at(dial)
   })
 }
 
@@ -88,7 +89,7 @@ pub proof fn ignores_what_is_left_out(description: Description, sprig: Sprig, di
 
 // From any sprig, any description can be drawn by moving each control once, within its range.
 pub proof fn can_be_drawn(description: Description, start: Sprig) {
-  spec goal = description.nearest(start)
+  spec goal = description.corrected(start)
   claim every dial: Dial { dial.range.has(goal.at(dial)) }
   claim description.accepts(
     start

@@ -17,7 +17,7 @@ test "a second term for a feature replaces the first" {
   expect Description.of([:ovate, :acute, :linear]).terms() == [:linear, :acute]
 }
 
-test "the nearest sprig keeps whatever was right or left out" {
-  expect narrow_and_sawn.nearest(Sprig { width: 60, widest: 30, tip: 200 })
-    == Sprig { width: 33, widest: 30, depth: 4, teeth: 67, tip: 200 }
+test "a correction keeps whatever was right or left out" {
+  expect narrow_and_sawn.corrected(Sprig { width: 30, widest: 38, tip: 200 })
+    == Sprig { width: 30, widest: 38, depth: 14, teeth: 88, tip: 200 }
 }

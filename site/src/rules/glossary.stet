@@ -90,13 +90,3 @@ pub fn term_of(sprig: Sprig, feature: Feature) -> Term {
   Term.all.first_where(term => term.feature == feature and term.covers(sprig))
     else panic("the glossary has a gap")
 }
-
-// The least change to a sprig that brings it within this term.
-pub fn Term.nearest(self, sprig: Sprig) -> Sprig {
-  claim @covers(result)
-  claim every dial: Dial {
-    if stated(self, dial).has(sprig.at(dial)) { result.at(dial) == sprig.at(dial) }
-  }
-
-  Sprig.from_dials(dial => stated(self, dial).nearest(sprig.at(dial)))
-}

@@ -29,7 +29,3 @@ test "arrangements are named by the leaves at a node" {
   expect [1, 2, 3, 5].map(leaves => term_of(Sprig { leaves }, :arrangement))
     == [:alternate, :opposite, :whorled, :whorled]
 }
-
-test "the nearest sprig moves only the dial that's out of range" {
-  expect Term.lanceolate.nearest(Sprig { width: 50, widest: 25 }) == Sprig { width: 33, widest: 25 }
-}

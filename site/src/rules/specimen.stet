@@ -2,37 +2,10 @@
 // terms.
 import random { Rng }
 
-import ./glossary { Term, stated, term_of }
+import ./borders { example, heartland, is_clear, margin }
+import ./glossary { term_of }
 import ./plants { Plant }
-import ./span { Span, span }
 import ./sprig { Dial, Feature, Sprig }
-
-// How far a specimen stays from a border. Leaves are counted, so they have no borderline cases.
-pub table margin(dial: Dial) -> Int {
-  :width  => 4
-  :widest => 5
-  :depth  => 3
-  :teeth  => 10
-  :tip    => 10
-  :leaves => 0
-}
-
-// A term's range without its margins. The end of a dial isn't a border, so it needs none.
-pub fn heartland(term: Term, dial: Dial) -> Span {
-  claim stated(term, dial).low <= result.low <= result.high <= stated(term, dial).high
-
-  range = stated(term, dial)
-  span(
-    if range.low == dial.range.low { range.low } else { range.low + margin(dial) },
-    if range.high == dial.range.high { range.high } else { range.high - margin(dial) },
-  )
-}
-
-// Whether a sprig is clear of the borders in this feature.
-pub fn is_clear(sprig: Sprig, feature: Feature) -> Bool {
-  term = term_of(sprig, feature)
-  Dial.all.all(dial => heartland(term, dial).has(sprig.at(dial)))
-}
 
 // Only this file can make a specimen, and each one that it makes has to keep the claim.
 pub type Specimen { pub readonly sprig: Sprig }
@@ -62,19 +35,6 @@ pub proof fn forgives_a_misjudgment(specimen: Specimen, seen: Sprig, feature: Fe
   }
 
   claim term_of(seen, feature) == term_of(specimen.sprig, feature)
-}
-
-// The glossary's own picture of a term: the middle of its heartland, on an otherwise plain sprig.
-pub fn example(term: Term) -> Sprig {
-  claim term.covers(result) and is_clear(result, term.feature)
-
-  Sprig.from_dials(dial => {
-    if stated(term, dial) == dial.range {
-      Sprig {}.at(dial)
-    } else {
-      heartland(term, dial).middle()
-    }
-  })
 }
 
 // A sprig of this plant. It differs each time, so that there's no one picture to memorise, but it

@@ -11,15 +11,6 @@ test "the end of a dial isn't a border" {
   expect Specimen.near(extreme).sprig == extreme
 }
 
-test "the margins are as wide as the README says" {
-  expect Dial.all.map(dial => margin(dial)) == [4, 5, 3, 10, 10, 0]
-}
-
-test "the glossary's example changes only what its term is about" {
-  expect example(:lanceolate) == Sprig { width: 23, widest: 27 }
-  expect example(:lobed) == Sprig { depth: 44 }
-}
-
 test "a plant's specimen has that plant's terms" (plant: Plant, seed: u32) {
   var rng = random.new(seed)
   sprig = Specimen.pick(plant, edit rng).sprig

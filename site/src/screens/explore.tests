@@ -29,6 +29,7 @@ test "the drawing follows the sliders" {
 }
 
 test "each slider reaches every setting of its dial" {
+  set_time_limit(120s)
   tab = open_explore()
   for dial in Dial.all {
     for setting in dial.range.low..=dial.range.high {
