@@ -16,10 +16,11 @@
   --leaf-behind: light-dark(#a9c3a1, #4d7350);
   --leaf-ink: light-dark(#2c4a32, #bcd9b3);
   --vein: light-dark(#f2f3d4, #e0e8c0);
+  --stray: light-dark(#b5441c, #f09a6e);
   --stem: light-dark(#8f4630, #c07a5c);
 }
 
-body { background: var(--desk) }
+html, body { background: var(--desk) }
 h1, h2, h3, p { margin: 0 }
 h1, h2, h3 { font-family: var(--font-heading); font-weight: 500; letter-spacing: 0 }
 
@@ -40,6 +41,7 @@ h1, h2, h3 { font-family: var(--font-heading); font-weight: 500; letter-spacing:
 }
 
 .masthead h1 { font-size: 1.6rem }
+.masthead [role=tablist] { flex: 0 1 auto }
 .masthead em { color: var(--muted-foreground) }
 
 .eyebrow {
@@ -62,6 +64,17 @@ h1, h2, h3 { font-family: var(--font-heading); font-weight: 500; letter-spacing:
 .bench > header h2 { font-size: 1.8rem; line-height: 1.2 }
 .bench > .sheet { grid-area: sheet; position: sticky; top: 0.5rem; z-index: 1 }
 .bench > .panel { grid-area: panel; display: grid; gap: 1.25rem }
+
+.bench > header h2:focus { outline: none }
+.hint { color: var(--muted-foreground); font-size: 0.875rem }
+.verdict { padding-top: 1rem; border-top: 1px solid var(--rule); font-weight: 600 }
+.lessons { display: grid; gap: 0.6rem; margin: 0; padding: 0; list-style: none }
+.remark { font-size: 0.95rem }
+.remark i { font: italic 1.1rem var(--font-heading) }
+
+/* The buttons stay in reach when the panel is taller than the window. */
+.actions { position: sticky; bottom: 0; margin-block: -0.6rem; padding-block: 0.6rem; background: var(--desk) }
+.actions button { min-height: 2.75rem; padding-inline: 1.5rem }
 
 /* On a narrow screen the sheet stays in view while the controls scroll under it. */
 @media (max-width: 54rem) {

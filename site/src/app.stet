@@ -1,14 +1,40 @@
 import site
+import widgets/tabs
 
 import ./screens/explore { Explore }
+import ./screens/shaping_round { ShapingRound }
+import ./session
 
 const config = site.Config { base: "./" }
+
+table Screen | label: Str {
+  practise   | "Practise"
+  explore    | "Explore"
+}
+
+var screen = Screen.practise
 
 view Page() {
   <div class="page">
     <header class="masthead">
       <h1>"Leaves " <em>"from their descriptions"</em></h1>
+      <tabs.Tabs
+        id="screens"
+        aria-label="Screens"
+        items={Screen.all}
+        selected={@screen}
+        on.select={@screen = value}
+      >
+        view label(tab) { {tab.label} }
+      </tabs.Tabs>
     </header>
-    <main><Explore/></main>
+    <main>
+      <tabs.Panel id="screens">
+        match @screen {
+          :practise => <ShapingRound round={session.round}/>
+          :explore => <Explore/>
+        }
+      </tabs.Panel>
+    </main>
   </div>
 }

@@ -1,6 +1,7 @@
-// How the page puts dials and their settings into words.
+// How the page puts dials and descriptions into words.
+import ./rules/description { Description }
 import ./rules/span { Span, span }
-import ./rules/sprig { Dial }
+import ./rules/sprig { Dial, Feature }
 
 // A control's label and the words at its ends, none of which gives a glossary term away.
 pub data ControlWords { label: Text, low: Text, high: Text }
@@ -31,6 +32,31 @@ pub fn range(dial: Dial, values: Span) -> Text {
     :leaves => "{number} {if values.high == 1 { "leaf" } else { "leaves" }} at a node"
   }
 }
+
+pub table unit(dial: Dial) -> Str {
+  :width or :widest or :depth => "%"
+  :tip                        => "°"
+  :teeth or :leaves           => ""
+}
+
+// A description as a key would print it.
+pub fn sentence(description: Description) -> Text {
+  var clauses = List<Text>()
+  leaves = [Feature.arrangement, Feature.shape].filter_map(it => description.term_for(it))
+  if not leaves.is_empty() {
+    clauses.push("leaves " + leaves.map(term => Text(term.name)).join(", "))
+  }
+
+  if description.term_for(:edge) is some(term) { clauses.push("edges {term.name}") }
+  if description.term_for(:tip) is some(term) { clauses.push("tips {term.name}") }
+  joined = clauses.join("; ") + "."
+  joined[..1].upper_ascii() + joined[1..]
+}
+
+expect sentence(Description.of([:acute])) == "Tips acute."
+
+expect sentence(Description.of([:acute, :ovate, :serrate, :opposite]))
+  == "Leaves opposite, ovate; edges serrate; tips acute."
 
 expect reading(:leaves, 1) == "1 leaf at a node"
 expect range(:width, span(13, 33)) == "13–33% as wide as long"

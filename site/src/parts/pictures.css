@@ -34,3 +34,14 @@ path {
   border-radius: 50%;
   background: var(--glass);
 }
+
+.ghost-leaf {
+  fill: none;
+  stroke: var(--stray);
+  stroke-width: 2;
+  stroke-dasharray: 5 4;
+}
+
+/* Each kind of picture fits the same square. */
+.feature-picture { position: relative; width: 100%; aspect-ratio: 1 }
+.feature-picture svg { position: absolute; height: 100% }

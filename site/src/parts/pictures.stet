@@ -2,7 +2,7 @@
 import ../drawing/blade
 import ../drawing/leaf
 import ../drawing/stem
-import ../rules/sprig { Sprig }
+import ../rules/sprig { Feature, Sprig }
 
 // A leaf with its stalk. The blade begins at the origin, and points up.
 view Leaf(sprig: Sprig) {
@@ -13,9 +13,11 @@ view Leaf(sprig: Sprig) {
   <path class="midrib" d={leaf.midrib_path(sprig)}/>
 }
 
-pub view LeafPicture(sprig: Sprig) {
+// `ghost` is another leaf, whose outline is drawn over this one.
+pub view LeafPicture(sprig: Sprig, ghost: Sprig? = none) {
   <svg class="leaf-picture" viewBox="-160 -315 320 355" aria-hidden="true">
     <Leaf sprig={sprig}/>
+    if ghost is some(other) { <path class="ghost-leaf" d={leaf.outline_path(other)}/> }
   </svg>
 }
 
@@ -69,4 +71,16 @@ pub view EdgeLens(sprig: Sprig) {
   widest = blade.widest_point(sprig) * leaf.length
 
   <Lens sprig={sprig} x={widest.x - radius * 0.25} y={-widest.y} radius={radius}/>
+}
+
+// The picture that shows this feature best.
+pub view FeaturePicture(sprig: Sprig, feature: Feature) {
+  <div class="feature-picture">
+    match feature {
+      :shape => <LeafPicture sprig={sprig}/>
+      :edge => <EdgeLens sprig={sprig}/>
+      :tip => <TipLens sprig={sprig}/>
+      :arrangement => <SprigPicture sprig={sprig}/>
+    }
+  </div>
 }

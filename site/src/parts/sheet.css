@@ -23,3 +23,11 @@
   font: italic 0.95rem var(--font-heading);
   text-align: center;
 }
+
+.legend {
+  position: absolute;
+  inset: auto 0 -0.6rem;
+  color: var(--stray);
+  font: italic 0.95rem var(--font-heading);
+  text-align: center;
+}

@@ -3,13 +3,20 @@ import ../rules/sprig { Dial, Sprig }
 import ../wording
 import ./pictures { EdgeLens, LeafPicture, SprigPicture, TipLens }
 
-pub view Sheet(sprig: Sprig) {
+// `ghost` is a sprig that would have fitted. Its leaf is drawn over this one's, if they differ.
+pub view Sheet(sprig: Sprig, ghost: Sprig? = none) {
+  live outline = if ghost?.grafted(:arrangement, sprig) == sprig { none } else { ghost }
+
   // Someone who can't see the drawing gets its measurements, which don't give its names away.
   live measurements = Dial.all.map(dial => wording.reading(dial, sprig.at(dial))).join("; ")
 
   <div class="sheet" role="img" aria-label="A sprig: {@measurements}">
     <div class="whole-sprig"><SprigPicture sprig={sprig}/></div>
-    <div class="one-leaf"><LeafPicture sprig={sprig}/></div>
+    <div class="one-leaf">
+      <LeafPicture sprig={sprig} ghost={@outline}/> if @outline is not none {
+        <p class="legend">"Dashed: a leaf that fits"</p>
+      }
+    </div>
     <div class="lenses">
       <div><TipLens sprig={sprig}/>"tip"</div>
       <div><EdgeLens sprig={sprig}/>"edge"</div>

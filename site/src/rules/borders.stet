@@ -34,12 +34,10 @@ pub fn is_clear(sprig: Sprig, feature: Feature) -> Bool {
 pub fn example(term: Term) -> Sprig {
   claim term.covers(result) and is_clear(result, term.feature)
 
+  // A leaf that's broad at the top looks pinched unless its tip is blunt.
+  plain = if term is :obovate | :orbicular { Sprig { tip: 154 } } else { Sprig {} }
   Sprig.from_dials(dial => {
-    if stated(term, dial) == dial.range {
-      Sprig {}.at(dial)
-    } else {
-      heartland(term, dial).middle()
-    }
+    if stated(term, dial) == dial.range { plain.at(dial) } else { heartland(term, dial).middle() }
   })
 }
 

@@ -22,9 +22,21 @@ pub fn Specimen.near(rough: Sprig) -> Specimen {
     heartland(term_of(rough, dial.feature), dial).nearest(rough.at(dial))
   })
 
-  prove term_of(rough, :shape).covers(sprig) and term_of(rough, :edge).covers(sprig)
-  prove term_of(rough, :tip).covers(sprig) and term_of(rough, :arrangement).covers(sprig)
+  prove every feature: Feature { term_of(sprig, feature) == term_of(rough, feature) } by {
+    keeps_its_name(rough, sprig, feature)
+  }
+
   Specimen { sprig }
+}
+
+proof fn keeps_its_name(rough: Sprig, moved: Sprig, feature: Feature) {
+  require every dial: Dial {
+    heartland(term_of(rough, dial.feature), dial).has(moved.at(dial))
+  }
+
+  claim term_of(moved, feature) == term_of(rough, feature)
+
+  prove term_of(rough, feature).covers(moved)
 }
 
 // Someone who misjudges a specimen by as much as a margin, on every dial at once, still has the

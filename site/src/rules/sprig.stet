@@ -31,7 +31,7 @@ pub data Sprig {
   // The teeth are rounded at 0, point outward at 50 and point forward at 100.
   teeth: Int = 15,
   // The angle inside the tip, in degrees. Past 180, it's a notch.
-  tip: Int = 130,
+  tip: Int = 78,
   // How many leaves grow from each node of the stem.
   leaves: Int = 1,
 }

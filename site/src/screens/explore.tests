@@ -6,7 +6,11 @@ import ../wording
 
 with test_tabs
 
-fn open_explore() -> BrowserTab { open_tab("/") }
+fn open_explore() -> BrowserTab {
+  tab = open_tab("/")
+  tab.click("Explore")
+  tab
+}
 
 test "the names follow the sliders" {
   tab = open_explore()

@@ -1,0 +1,63 @@
+// A shaping round: the page gives a description, and the learner shapes a sprig to fit it.
+import ./borders { example }
+import ./description { Description }
+import ./glossary { Term }
+import ./plants { Plant }
+import ./sprig { Dial, Feature, Sprig }
+
+pub type Shaping {
+  pub readonly plant: Plant,
+  pub readonly description: Description,
+  start: Sprig,
+  pub sprig: Sprig,
+}
+  // No word is got right by leaving the sprig as it was.
+  claim every term: Term {
+    if @description.says(term) { not term.covers(@start) }
+  }
+
+// `variation` chooses among the sprigs that the round could start from.
+pub fn Shaping.new(plant: Plant, features: [Feature], variation: u8) -> Shaping {
+  description = plant.description(features)
+  start = Sprig.from_dials(dial => match description.term_for(dial.feature) {
+    some(term) => example(rival(term, variation)).at(dial)
+    none => Sprig {}.at(dial)
+  })
+
+  Shaping { plant, description, start, sprig: start }
+}
+
+// Another term for the same feature.
+fn rival(term: Term, variation: u8) -> Term {
+  claim result != term and result.feature == term.feature
+
+  others = Term.all.filter(other => other.feature == term.feature and other != term)
+  others[Int(variation) % others.size]
+}
+
+// Whether the learner has changed this feature since the round began.
+pub fn Shaping.has_shaped(self, feature: Feature) -> Bool {
+  Dial.all.any(dial => dial.feature == feature and @sprig.at(dial) != @start.at(dial))
+}
+
+// There's nothing to check until a described feature has been changed.
+pub fn Shaping.is_ready(self) -> Bool {
+  // That never stands in the way of a sprig that fits.
+  claim every term: Term {
+    if @description.says(term) and term.covers(@sprig) { result }
+  }
+
+  Feature.all.any(it => @description.term_for(it) is not none and @has_shaped(it))
+}
+
+test "a round is ready once a described feature has been changed" {
+  var round = Shaping(:jarrah, [:shape], 0)
+  round.sprig = round.sprig.turned(:tip, 20)
+  expect not round.is_ready()
+  round.sprig = round.sprig.turned(:widest, 21)
+  expect round.is_ready()
+}
+
+test "the features that are left out start plain" {
+  expect Shaping(:bull_banksia, [:tip], 0).sprig == Sprig { tip: 22 }
+}

@@ -1,0 +1,80 @@
+import test_tabs { BrowserTab, css, open_tab }
+
+import ../drawing/leaf
+
+with test_tabs
+
+// Everyone's first round asks for a lanceolate leaf.
+fn draw_first_round(width: Int, widest: Int) -> BrowserTab {
+  tab = open_tab("/")
+  expect tab.texts(css("h2")) == ["Leaves lanceolate."]
+  tab.type("Leaf width", "{width}")
+  tab.type("Widest point", "{widest}")
+  tab
+}
+
+test "a leaf at the very corner of the stated ranges is accepted" {
+  tab = draw_first_round(33, 40)
+  tab.click("Check")
+  expect tab.is_visible("That fits the description.")
+  expect tab.count(css(".lesson.right")) == 1 and tab.count(css(".ghost-leaf")) == 0
+}
+
+test "features that the description leaves out aren't marked" {
+  tab = draw_first_round(20, 30)
+  tab.type("Edge cuts", "60")
+  tab.type("Tip", "300")
+  tab.type("Leaves at a node", "5")
+  tab.click("Check")
+  expect tab.is_visible("That fits the description.")
+  expect tab.texts(css(".lesson dfn")) == ["lanceolate"]
+}
+
+test "a miss is named, measured and drawn over" {
+  tab = draw_first_round(34, 30)
+  tab.click("Check")
+  expect tab.is_visible("That doesn't fit yet.")
+  expect tab.texts(css(".remark")) == ["What you drew is ovate."]
+  expect tab.texts(css(".gauge span")) == ["13–33% as wide as long", "widest 20–40% of the way up"]
+  expect tab.texts(css(".gauge b")) == ["yours: 34%", "yours: 30%"]
+  expect tab.texts(css(".gauge.outside b")) == ["yours: 34%"]
+  expect tab.attribute(css(".ghost-leaf"), "d")
+    == leaf.outline_path(Sprig { width: 23, widest: 27 })
+}
+
+test "an untouched sprig can't be checked" {
+  tab = open_tab("/")
+  expect tab.is_disabled("Check")
+  tab.type("Leaf width", "20")
+  expect not tab.is_disabled("Check")
+}
+
+test "someone who doesn't know is shown a sprig that fits" {
+  tab = open_tab("/")
+  tab.click("I don't know")
+  expect tab.is_visible("Here's a sprig that fits.")
+  expect tab.attribute(css(".one-leaf .blade"), "d")
+    == leaf.outline_path(Sprig { width: 23, widest: 27 })
+}
+
+test "a double click on Check doesn't skip the answer" {
+  tab = draw_first_round(20, 30)
+  tab.double_click("Check")
+  expect tab.is_visible("That fits the description.")
+}
+
+test "the focus moves to the next step, so that Enter goes on" {
+  tab = draw_first_round(20, 30)
+  tab.click("Check")
+  expect tab.is_focused("Next sprig")
+  tab.press("enter")
+  expect tab.has_text(css(".eyebrow"), "Round 2") and tab.is_focused(css("h2"))
+}
+
+test "a half-shaped sprig waits while another screen is open" {
+  tab = draw_first_round(20, 30)
+  tab.click("Explore")
+  tab.type("Leaf width", "90")
+  tab.click("Practise")
+  expect tab.value("Leaf width") == "20"
+}
