@@ -2,6 +2,7 @@ import site
 import widgets/tabs
 
 import ./screens/explore { Explore }
+import ./screens/naming_round { NamingRound }
 import ./screens/shaping_round { ShapingRound }
 import ./session
 
@@ -31,7 +32,10 @@ view Page() {
     <main>
       <tabs.Panel id="screens">
         match @screen {
-          :practise => <ShapingRound round={session.round}/>
+          :practise => match session.round {
+            :shaping(round) => <ShapingRound key={session.round_number} round={round}/>
+            :naming(round) => <NamingRound key={session.round_number} round={round}/>
+          }
           :explore => <Explore/>
         }
       </tabs.Panel>

@@ -15,6 +15,8 @@ pub type Description {
   claim if @tip is some(term) { term.feature == :tip }
   claim if @arrangement is some(term) { term.feature == :arrangement }
 
+pub fn Description.empty() -> Description { Description {} }
+
 // If two terms are about the same feature, the later one is kept.
 pub fn Description.of(terms: [Term]) -> Description {
   var description = Description {}

@@ -1,0 +1,28 @@
+// What the page tests share.
+import test_tabs { BrowserTab, css }
+
+import ./rules/sprig { Sprig }
+
+// The sprig on the sheet, read back from the measurements that a screen reader is given.
+pub fn sprig_shown(tab: BrowserTab) -> Sprig {
+  label = tab.attribute(css(".sheet"), "aria-label") else panic("the sheet has no label")
+  numbers = label.split(';').list().map(part => first_number(part))
+  Sprig {
+    width: numbers[0],
+    widest: numbers[1],
+    depth: numbers[2],
+    teeth: numbers[3],
+    tip: numbers[4],
+    leaves: numbers[5],
+  }
+}
+
+fn first_number(text: Str) -> Int {
+  words = text.replace("%", " ").replace("°", " ")
+  words.words().list().filter_map(word => word.to_int()).first() else panic("no number in {text}")
+}
+
+pub fn skip_round(tab: BrowserTab) {
+  tab.click("I don't know")
+  tab.click("Next sprig")
+}
