@@ -1,6 +1,8 @@
 // What the page tests share.
+import json
 import test_tabs { BrowserTab, css }
 
+import ./rules/notebook { Notebook }
 import ./rules/sprig { Sprig }
 
 // The sprig on the sheet, read back from the measurements that a screen reader is given.
@@ -25,4 +27,9 @@ fn first_number(text: Str) -> Int {
 pub fn skip_round(tab: BrowserTab) {
   tab.click("I don't know")
   tab.click("Next sprig")
+}
+
+pub fn saved_notebook(tab: BrowserTab) -> Notebook {
+  text = tab.stored(:local, "notebook") else return Notebook {}
+  json.try_decode<Notebook>(text) else panic("the saved notebook can't be read")
 }

@@ -1,7 +1,9 @@
-// The state of the drill: the round that's on the bench, and how far the learner has got with it.
+// The state of the drill: the learner's notebook, and the round that's on the bench.
 import random
+import storage
 
 import ./rules/glossary { Term }
+import ./rules/notebook { Notebook }
 import ./rules/round { Round }
 import ./rules/sprig { Sprig }
 import ./rules/tutor
@@ -9,13 +11,16 @@ import ./rules/tutor
 // A round is `shown` if the learner asked for the answer instead of giving one.
 pub type Stage = open | checked | shown
 
-pub var round_number = 1
-pub var round = deal(0)
+live saved = storage.slot("notebook", Notebook {})
+pub live notebook = @saved.value
+
+pub var round_number = @notebook.rounds_done + 1
+pub var round = deal()
 pub var stage = Stage.open
 
-fn deal(rounds_done: Int) -> Round {
+fn deal() -> Round {
   var rng = random.new(Random.below(1_000_000_000))
-  tutor.next_round(rounds_done, edit rng)
+  tutor.next_round(@notebook.rounds_done, edit rng)
 }
 
 pub fn reshape(sprig: Sprig) {
@@ -29,16 +34,24 @@ pub fn choose(term: Term) {
 }
 
 pub fn check() {
-  if @stage == :open and @round.is_ready() { @stage = :checked }
+  if @stage != :open or not @round.is_ready() { return }
+  usages = @round.usages()
+  @stage = :checked
+  @saved.change(it => {
+    for usage in usages { it.record(usage) }
+    it.rounds_done += 1
+  })
 }
 
 pub fn show_answer() {
-  if @stage == :open { @stage = :shown }
+  if @stage != :open { return }
+  @stage = :shown
+  @saved.change(it => it.rounds_done += 1)
 }
 
 pub fn next_round() {
-  @round = deal(@round_number)
-  @round_number += 1
+  @round = deal()
+  @round_number = @notebook.rounds_done + 1
   @stage = :open
   Window.focus("question")
 }

@@ -1,5 +1,7 @@
-// The two kinds of round.
+// The two kinds of round, and what each one shows about the learner.
+import ./description { Description }
 import ./naming { Naming }
+import ./notebook { Usage }
 import ./shaping { Shaping }
 
 pub type Round = shaping(Shaping) | naming(Naming)
@@ -9,4 +11,32 @@ pub fn Round.is_ready(self) -> Bool {
     :shaping(round) => round.is_ready()
     :naming(round) => round.is_ready()
   }
+}
+
+// The terms that are marked: the page's in a shaping round, and hers in a naming round.
+spec fn marked(round: Round) -> Description {
+  match round {
+    :shaping(it) => it.description
+    :naming(it) => it.answer
+  }
+}
+
+// The evidence in her answer. A feature that she never touched is marked, but it isn't evidence,
+// since its shape was the page's choice.
+pub fn Round.usages(self) -> List<Usage> {
+  // A feature that the round leaves out never counts for or against her in the notebook.
+  claim every usage in result { marked(self).says(usage.term) }
+
+  match self {
+    :shaping(round) => round.description.terms()
+      .filter(term => round.has_shaped(term.feature))
+      .map(term => Usage { term, sprig: round.sprig })
+    :naming(round) => round.answer.terms().map(term => Usage { term, sprig: round.specimen.sprig })
+  }
+}
+
+test "only a feature that's both described and shaped is evidence" {
+  var round = Shaping(:jarrah, [:shape, :tip], 0)
+  round.sprig = round.sprig.turned(:tip, 200).turned(:depth, 30)
+  expect Round.shaping(round).usages() == [Usage { term: :acuminate, sprig: round.sprig }]
 }

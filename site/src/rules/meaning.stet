@@ -1,0 +1,77 @@
+// Reads the notebook for what the learner takes each term to mean.
+import ./borders { margin }
+import ./glossary { Term, stated }
+import ./notebook { Notebook, Usage }
+import ./span { Span, span }
+import ./sprig { Dial }
+
+// How her meaning of a term stands to the glossary's. Where there's trouble, the case holds the
+// other term that's involved.
+pub type Finding =
+  | untried
+  | sound
+  // She uses each of the two terms for the other's sprigs.
+  | swapped(Term)
+  // She has the idea, but carries it over the border into the other term.
+  | stretched(Term)
+  // She has only used it for sprigs that it doesn't cover.
+  | mistaken(Term)
+  // She has used the other term for one of this term's sprigs.
+  | overlooked(Term)
+
+// A usage that's outside its term by more than a slip of the hand or the eye.
+fn is_wide_miss(usage: Usage) -> Bool {
+  Dial.all.any(dial => {
+    setting = usage.sprig.at(dial)
+    (stated(usage.term, dial).nearest(setting) - setting).abs() > margin(dial)
+  })
+}
+
+fn has_plainly_used(notebook: Notebook, said: Term, truth: Term) -> Bool {
+  notebook.usages.any(it => it.term == said and it.truth() == truth and is_wide_miss(it))
+}
+
+pub fn finding(notebook: Notebook, term: Term) -> Finding {
+  // She's never told that she has swapped or stretched a term, unless her own answers show it.
+  claim if result is :swapped(other) {
+    has_used(notebook, term, other) and has_used(notebook, other, term)
+  }
+
+  claim if result is :stretched(other) | :mistaken(other) { has_used(notebook, term, other) }
+  claim if result is :overlooked(other) { has_used(notebook, other, term) }
+
+  // Nor is she told that a term is sound while the notebook has a wrong use of it.
+  claim if result is :sound | :untried {
+    every it in notebook.usages { it.term != term or it.fits() }
+  }
+
+  partner = Term.all.first_where(other => {
+    has_plainly_used(notebook, term, other) and has_plainly_used(notebook, other, term)
+  })
+
+  if partner is some(other) { return :swapped(other) }
+
+  has_the_idea = notebook.usages.any(it => it.term == term and not is_wide_miss(it))
+  if notebook.usages.last_where(it => it.term == term and not it.fits()) is some(stray) {
+    return if has_the_idea { :stretched(stray.truth()) } else { :mistaken(stray.truth()) }
+  }
+
+  if Term.all.first_where(other => has_plainly_used(notebook, other, term)) is some(other) {
+    return :overlooked(other)
+  }
+
+  if has_the_idea { :sound } else { :untried }
+}
+
+// She has used the term `said` for a sprig that it doesn't cover, and that `truth` does.
+spec fn has_used(notebook: Notebook, said: Term, truth: Term) -> Bool {
+  any it in notebook.usages {
+    it.term == said and not said.covers(it.sprig) and truth.covers(it.sprig)
+  }
+}
+
+// The stretch of a dial over which she has used a term, or none if she hasn't used it.
+pub fn extent(notebook: Notebook, term: Term, dial: Dial) -> Span? {
+  settings = notebook.usages_of(term).map(it => it.sprig.at(dial))
+  span(try settings.min(), try settings.max())
+}
