@@ -1,0 +1,93 @@
+// Finds a sprig that lies between the learner's meaning of a term and the glossary's.
+import ./borders { example, is_clear }
+import ./glossary { Term, stated, term_of }
+import ./notebook { Notebook, Usage }
+import ./specimen { Specimen }
+import ./sprig { Dial, Sprig }
+
+// The way from her meaning to the glossary's is looked at in this many steps.
+const last_step = 40
+
+type Step = Int where 0 <= it <= last_step
+
+fn is_between(value: Int, one_end: Int, other_end: Int) -> Bool {
+  one_end <= value <= other_end or other_end <= value <= one_end
+}
+
+// `stray` is a sprig that she gave a term to, and the glossary doesn't.
+pub type Gap { pub readonly stray: Usage, pub readonly specimen: Specimen }
+  // On each dial of the term's feature, the specimen is between hers and the glossary's example.
+  claim every dial: Dial {
+    dial.feature != @stray.term.feature
+      or is_between(@specimen.sprig.at(dial), @stray.sprig.at(dial), example(@stray.term).at(dial))
+  }
+
+pub fn Gap.new(stray: Usage) -> Gap {
+  feature = stray.term.feature
+  chosen = on_the_way(stray, step_to_try(stray))
+
+  // The other features are plain, so that they don't distract.
+  rough = example(term_of(chosen, feature)).grafted(feature, chosen)
+  prove term_of(chosen, feature).covers(rough)
+  prove is_clear(rough, feature)
+  Gap { stray, specimen: Specimen.near(rough) }
+}
+
+// This is halfway across the disputed ground, so each wrong answer brings the next sprig closer to
+// the border. None comes nearer than the margin, so after a near miss there may be no disputed
+// ground to use. Then it's the first clear step on the glossary's side.
+fn step_to_try(stray: Usage) -> Step {
+  claim is_clear(on_the_way(stray, result), stray.term.feature)
+
+  feature = stray.term.feature
+  clear = List
+    .filled_by(last_step, step => Step(step))
+    .filter(step => is_clear(on_the_way(stray, step), feature))
+  first = clear.first() else return last_step
+  ground = term_of(on_the_way(stray, first), feature)
+  disputed = clear.filter(step => ground != stray.term and ground.covers(on_the_way(stray, step)))
+  disputed.get(disputed.size / 2) else first
+}
+
+// The sprig that's this many steps from her stray toward the glossary's example.
+fn on_the_way(stray: Usage, step: Step) -> Sprig {
+  claim every dial: Dial {
+    is_between(result.at(dial), stray.sprig.at(dial), example(stray.term).at(dial))
+  }
+
+  claim if step == last_step { result == example(stray.term) }
+
+  goal = example(stray.term)
+  Sprig.from_dials(dial => part_way(stray.sprig.at(dial), goal.at(dial), step))
+}
+
+// This rounds toward `to`, so that the first step always moves.
+fn part_way(from: Int, to: Int, step: Step) -> Int {
+  claim is_between(result, from, to)
+
+  to + (from - to) * (last_step - step) / last_step
+}
+
+// Her latest wrong use of a term is the best guide to what she means by it now.
+pub fn gap_for(notebook: Notebook, term: Term) -> Gap? {
+  Gap(try notebook.usages.last_where(it => it.term == term and not it.fits()))
+}
+
+// Once she names the specimen rightly, her meaning no longer reaches that far. So this takes out
+// her wrong uses of the term that lie at or beyond it.
+pub fn Gap.close(self, edit notebook: Notebook) {
+  claim not notebook.usages.has(@stray) or @stray.fits()
+  claim every usage in old notebook.usages {
+    if usage.fits() or usage.term != @stray.term { notebook.usages.has(usage) }
+  }
+
+  notebook.usages.retain(usage => usage.fits() or not @is_passed_by(usage))
+}
+
+fn Gap.is_passed_by(self, usage: Usage) -> Bool {
+  usage.term == @stray.term and usage.truth() == @stray.truth() and Dial.all.all(dial => {
+    setting = usage.sprig.at(dial)
+    stated(usage.term, dial).has(setting)
+      or is_between(@specimen.sprig.at(dial), setting, example(usage.term).at(dial))
+  })
+}

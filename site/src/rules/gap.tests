@@ -1,0 +1,44 @@
+fn lanceolate(width: Int, widest: Int) -> Usage {
+  Usage { term: :lanceolate, sprig: Sprig { width, widest } }
+}
+
+test "a stretched term is tried halfway back to the border's margin" {
+  // Ovate is clear of lanceolate from a width of 38.
+  expect Gap(lanceolate(62, 27)).specimen.sprig == Sprig { width: 50, widest: 27 }
+}
+
+test "wrong answers close in on the margin, and stop there" {
+  var stray = lanceolate(90, 27)
+  for _ in 0..10 {
+    stray = Usage { term: :lanceolate, sprig: Gap(stray).specimen.sprig }
+  }
+
+  expect stray.sprig.width == 38
+}
+
+test "a swapped term is tried on the other term's ground, and not on one that lies between" {
+  expect term_of(Gap(lanceolate(23, 78)).specimen.sprig, :shape) == :oblanceolate
+}
+
+test "a near miss is tried just inside the glossary's meaning" {
+  expect Gap(lanceolate(35, 27)).specimen.sprig == Sprig { width: 29, widest: 27 }
+}
+
+test "a stray that's clear of the borders is tried on a sprig of the same name" (stray: Usage) {
+  feature = stray.term.feature
+  if is_clear(stray.sprig, feature) {
+    expect term_of(Gap(stray).specimen.sprig, feature) == stray.truth()
+  }
+}
+
+test "closing a gap takes out the strays beyond its specimen, and keeps the nearer ones" {
+  kept = [lanceolate(20, 30), lanceolate(40, 30), lanceolate(23, 75)]
+  var notebook = Notebook { usages: kept + [lanceolate(80, 22), lanceolate(62, 27)] }
+  gap = gap_for(notebook, :lanceolate) else panic("there's a stray")
+  gap.close(edit notebook)
+  expect notebook.usages == kept
+}
+
+test "a term with no wrong use has no gap" {
+  expect gap_for(Notebook { usages: [lanceolate(20, 30)] }, :lanceolate) is none
+}
