@@ -20,7 +20,7 @@ pub var stage = Stage.open
 
 fn deal() -> Round {
   var rng = random.new(Random.below(1_000_000_000))
-  tutor.next_round(@notebook.rounds_done, edit rng)
+  tutor.next_round(@notebook, edit rng)
 }
 
 pub fn reshape(sprig: Sprig) {
@@ -35,10 +35,10 @@ pub fn choose(term: Term) {
 
 pub fn check() {
   if @stage != :open or not @round.is_ready() { return }
-  usages = @round.usages()
+  answered = @round
   @stage = :checked
   @saved.change(it => {
-    for usage in usages { it.record(usage) }
+    answered.write_up(edit it)
     it.rounds_done += 1
   })
 }

@@ -1,14 +1,16 @@
 // A naming round: the page draws a specimen, and the learner says what it is.
+import ./borders { is_clear }
 import ./description { Description }
+import ./gap { Gap }
 import ./glossary { Term }
 import ./plants { Plant }
 import ./specimen { Specimen }
 import ./sprig { Feature, Sprig }
 
-// The sprig is a Specimen, so no naming round can show one that's near a border.
+pub type Subject = plant(Plant, Specimen) | gap(Gap)
+
 pub type Naming {
-  pub readonly plant: Plant,
-  pub readonly specimen: Specimen,
+  pub readonly subject: Subject,
   pub readonly features: List<Feature>,
   pub readonly answer: Description,
 }
@@ -17,8 +19,22 @@ pub type Naming {
     if @answer.says(term) { @features.has(term.feature) }
   }
 
-pub fn Naming.new(plant: Plant, specimen: Specimen, features: [Feature]) -> Naming {
-  Naming { plant, specimen, features, answer: Description.empty() }
+pub fn Naming.of_plant(plant: Plant, specimen: Specimen, features: [Feature]) -> Naming {
+  Naming { subject: :plant(plant, specimen), features, answer: Description.empty() }
+}
+
+pub fn Naming.of_gap(gap: Gap) -> Naming {
+  Naming { subject: :gap(gap), features: [gap.stray.term.feature], answer: Description.empty() }
+}
+
+// The sprig that's drawn. Whatever the subject, it's never near a border.
+pub fn Naming.sprig(self) -> Sprig {
+  claim every feature: Feature { is_clear(result, feature) }
+
+  match @subject {
+    :plant(_, specimen) => specimen.sprig
+    :gap(gap) => gap.specimen.sprig
+  }
 }
 
 pub fn Naming.choose(edit self, term: Term) {
@@ -28,7 +44,7 @@ pub fn Naming.choose(edit self, term: Term) {
 pub fn Naming.is_ready(self) -> Bool { @features.all(it => @answer.term_for(it) is not none) }
 
 test "a round is ready once each of its features has a name" {
-  var round = Naming(:jarrah, Specimen.near(Sprig {}), [:shape, :tip])
+  var round = Naming.of_plant(:jarrah, Specimen.near(Sprig {}), [:shape, :tip])
   round.choose(:ovate)
   round.choose(:serrate)
   expect not round.is_ready()

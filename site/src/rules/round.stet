@@ -1,7 +1,7 @@
 // The two kinds of round, and what each one shows about the learner.
 import ./description { Description }
 import ./naming { Naming }
-import ./notebook { Usage }
+import ./notebook { Notebook, Usage }
 import ./shaping { Shaping }
 
 pub type Round = shaping(Shaping) | naming(Naming)
@@ -23,7 +23,7 @@ spec fn marked(round: Round) -> Description {
 
 // The evidence in her answer. A feature that she never touched is marked, but it isn't evidence,
 // since its shape was the page's choice.
-pub fn Round.usages(self) -> List<Usage> {
+fn Round.usages(self) -> List<Usage> {
   // A feature that the round leaves out never counts for or against her in the notebook.
   claim every usage in result { marked(self).says(usage.term) }
 
@@ -31,7 +31,15 @@ pub fn Round.usages(self) -> List<Usage> {
     :shaping(round) => round.description.terms()
       .filter(term => round.has_shaped(term.feature))
       .map(term => Usage { term, sprig: round.sprig })
-    :naming(round) => round.answer.terms().map(term => Usage { term, sprig: round.specimen.sprig })
+    :naming(round) => round.answer.terms().map(term => Usage { term, sprig: round.sprig() })
+  }
+}
+
+pub fn Round.write_up(self, edit notebook: Notebook) {
+  for usage in @usages() { notebook.record(usage) }
+
+  if self is :naming(round) and round.subject is :gap(gap) and round.answer.accepts(round.sprig()) {
+    gap.close(edit notebook)
   }
 }
 

@@ -1,27 +1,45 @@
 // Chooses each round.
 import random { Rng }
 
+import ./gap { gap_for }
 import ./glossary { Term }
+import ./meaning { Finding, finding }
 import ./naming { Naming }
+import ./notebook { Notebook }
 import ./plants { Plant }
 import ./round { Round }
 import ./shaping { Shaping }
 import ./specimen { Specimen }
 import ./sprig { Feature }
 
-pub fn next_round(rounds_done: Int, edit rng: Rng) -> Round {
+// The rounds come in threes: one to shape, one to name, and one about a gap, if she has any.
+pub fn next_round(notebook: Notebook, edit rng: Rng) -> Round {
   // Everyone begins with the same word, on a plain oval leaf.
-  if rounds_done == 0 { return :shaping(Shaping(:jarrah, [:shape], 2)) }
+  if notebook.rounds_done == 0 { return :shaping(Shaping(:jarrah, [:shape], 2)) }
 
-  term = Term.all[rng.below(Term.all.size)]
-  plants = Plant.all.filter(plant => plant.shows(term))
-  features = features_with(term, word_count(rounds_done, edit rng), edit rng)
-  plant = plants[rng.below(plants.size)]
-  if rounds_done % 2 == 0 {
+  turn = notebook.rounds_done % 3
+  if turn == 2 and rng.choice(Term.all.filter_map(term => gap_for(notebook, term))) is some(gap) {
+    return :naming(Naming.of_gap(gap))
+  }
+
+  term = Term.all[
+    rng.weighted(Term.all.map(it => need(finding(notebook, it))))
+      else panic("no term has any weight")
+  ]
+  plant = rng.choice(Plant.all.filter(it => it.shows(term))) else panic("no plant shows this term")
+  features = features_with(term, word_count(notebook.rounds_done, edit rng), edit rng)
+  if turn == 0 or (turn == 2 and rng.chance(0.5)) {
     :shaping(Shaping(plant, features, u8(rng.below(256))))
   } else {
-    :naming(Naming(plant, Specimen.pick(plant, edit rng), features))
+    :naming(Naming.of_plant(plant, Specimen.pick(plant, edit rng), features))
   }
+}
+
+// How likely a term is to come up, compared with the others.
+table need(found: Finding) -> F64 {
+  :sound   => 1.0
+  :untried => 5.0
+  else     => 10.0
 }
 
 // Rounds have one word at first, and grow toward a whole description.

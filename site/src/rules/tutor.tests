@@ -1,3 +1,13 @@
+import ./borders { example }
+import ./glossary { term_of }
+import ./notebook { Usage }
+import ./sprig { Sprig }
+
+fn after(rounds_done: Size, seed: u32, usages: List<Usage> = []) -> Round {
+  var rng = random.new(seed)
+  next_round(Notebook { usages, rounds_done }, edit rng)
+}
+
 fn words_in(round: Round) -> Int {
   match round {
     :shaping(it) => it.description.terms().size
@@ -6,13 +16,48 @@ fn words_in(round: Round) -> Int {
 }
 
 test "rounds grow longer with practice" (seed: u32) {
-  var rng = random.new(seed)
-  expect words_in(next_round(3, edit rng)) == 1
-  expect words_in(next_round(4, edit rng)) == 2
-  expect 2 <= words_in(next_round(12, edit rng)) <= 4
+  expect words_in(after(3, seed)) == 1
+  expect words_in(after(4, seed)) == 2
+  expect 2 <= words_in(after(12, seed)) <= 4
 }
 
-test "shaping and naming take turns" (seed: u32) {
-  var rng = random.new(seed)
-  expect next_round(6, edit rng) is :shaping(_) and next_round(7, edit rng) is :naming(_)
+test "shaping, naming and gaps take turns" (seed: u32) {
+  usages: List<Usage> = [Usage { term: :linear, sprig: Sprig {} }]
+  expect after(6, seed, usages: usages) is :shaping(_)
+  expect after(7, seed, usages: usages) is :naming(plain) and plain.subject is :plant(_, _)
+  expect after(8, seed, usages: usages) is :naming(probe) and probe.subject is :gap(_)
+}
+
+// Plays rounds as someone who takes each term to mean `belief(term)`, which has to be its own
+// inverse.
+fn play(edit notebook: Notebook, edit rng: Rng, rounds: Int, belief: fn(Term) -> Term) {
+  for _ in 0..rounds {
+    var round = next_round(notebook, edit rng)
+    match edit round {
+      :shaping(it) => for term in it.description.terms() {
+        it.sprig = it.sprig.grafted(term.feature, example(belief(term)))
+      }
+      :naming(it) => for feature in Feature.all { it.choose(belief(term_of(it.sprig(), feature))) }
+    }
+
+    round.write_up(edit notebook)
+    notebook.rounds_done += 1
+  }
+}
+
+table with_eggs_swapped(term: Term) -> Term {
+  :ovate   => :obovate
+  :obovate => :ovate
+  else     => term
+}
+
+test "a learner's swap is found, no other is invented, and it clears once she has learnt" {
+  var notebook = Notebook {}, rng = random.new(each(0..4))
+  play(edit notebook, edit rng, 120, term => with_eggs_swapped(term))
+  expect finding(notebook, :ovate) == :swapped(:obovate)
+  expect Term.all.filter(term => finding(notebook, term) is not :sound | :untried)
+    == [:ovate, :obovate]
+
+  play(edit notebook, edit rng, 60, term => term)
+  expect Term.all.all(term => finding(notebook, term) == :sound)
 }

@@ -1,26 +1,19 @@
 // The bench for a naming round.
 import ../parts/actions { Actions }
+import ../parts/between { Between }
 import ../parts/lesson { Comparison, Lesson }
 import ../parts/sheet { Sheet }
 import ../rules/description { Description }
 import ../rules/glossary { Term, term_of, terms_for }
-import ../rules/naming { Naming }
+import ../rules/naming { Naming, Subject }
 import ../rules/sprig { Feature, Sprig }
 import ../session
 
 pub view NamingRound(round: Naming) {
-  live sprig = round.specimen.sprig
+  live sprig = round.sprig()
 
   <div class="bench">
-    <header>
-      <p class="eyebrow">"Round {session.round_number} · Name what's drawn"</p>
-      <h2 id="question" tabindex="-1">"How would a key describe this sprig?"</h2>
-      if session.stage != :open {
-        <p class="muted">
-          "Drawn after {round.plant.common_name}, " <i>{round.plant.latin_name}</i>
-        </p>
-      }
-    </header>
+    <Heading subject={round.subject}/>
     <Sheet sprig={@sprig}/>
     <div class="panel">
       match session.stage {
@@ -30,9 +23,32 @@ pub view NamingRound(round: Naming) {
         :checked => <Marks answer={round.answer} sprig={@sprig}/>
         :shown => <Answer features={round.features} sprig={@sprig}/>
       }
+      if session.stage != :open and round.subject is :gap(gap) { <Between gap={gap}/> }
       <Actions is_ready={round.is_ready()}/>
     </div>
   </div>
+}
+
+// The plant, or the term that's in doubt, would be a clue, so it's only named afterward.
+view Heading(subject: Subject) {
+  live kind = if subject is :gap(_) { "Between two meanings" } else { "Name what's drawn" }
+
+  <header>
+    <p class="eyebrow">"Round {session.round_number} · {@kind}"</p>
+    <h2 id="question" tabindex="-1">"How would a key describe this sprig?"</h2>
+    <p class="muted">
+      match (subject, session.stage) {
+        (:plant(_, _), :open) => "Choose a word for each feature that's listed."
+        (:plant(plant, _), _) => <span>
+          "Drawn after {plant.common_name}, " <i>{plant.latin_name}</i>
+        </span>
+        (:gap(_), :open) => "It lies between your idea of a word and the glossary's."
+        (:gap(gap), _) => <span>
+          "It lies between your " <i>{gap.stray.term.name}</i> " and the glossary's."
+        </span>
+      }
+    </p>
+  </header>
 }
 
 // The terms are in alphabetical order, since the glossary's own order would be a clue.
@@ -63,14 +79,10 @@ view Marks(answer: Description, sprig: Sprig) {
   </p>
   <ul class="lessons">
     for mark in answer.marks(sprig) {
-      <Lesson
-        term={term_of(sprig, mark.term.feature)}
-        tone={if mark.is_right { :right } else { :wrong }}
-      >
+      truth = term_of(sprig, mark.term.feature)
+      <Lesson term={mark.term} tone={if mark.is_right { :right } else { :wrong }}>
         if not mark.is_right {
-          <p class="remark">
-            "You said " <i>{mark.term.name}</i> ", which means {mark.term.meaning}."
-          </p>
+          <p class="remark">"This sprig is " <i>{truth.name}</i> " ({truth.meaning})."</p>
         }
         <Comparison term={mark.term} sprig={sprig} whose="this one"/>
       </Lesson>

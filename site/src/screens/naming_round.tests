@@ -1,6 +1,7 @@
 import test_tabs { BrowserTab, css, open_tab }
 
-import ../helpers { skip_round, sprig_shown }
+import ../drawing/leaf
+import ../helpers { saved_notebook, skip_round, sprig_shown }
 
 with test_tabs
 
@@ -27,14 +28,14 @@ test "the right name is accepted, even after a change of mind" {
   expect tab.texts(css(".lesson.right dfn")) == [Text(truth.name)]
 }
 
-test "a wrong name gets the right one, and its own meaning" {
+test "a wrong name is crossed, and the right one is given" {
   (tab, truth) = open_naming_round()
   wrong = other_than(truth)
   tab.click(wrong.name)
   tab.click("Check")
   expect tab.is_visible("The glossary disagrees.")
-  expect tab.texts(css(".lesson.wrong dfn")) == [Text(truth.name)]
-  expect tab.texts(css(".remark")) == ["You said {wrong.name}, which means {wrong.meaning}."]
+  expect tab.texts(css(".lesson.wrong dfn")) == [Text(wrong.name)]
+  expect tab.texts(css(".remark")) == ["This sprig is {truth.name} ({truth.meaning})."]
 }
 
 test "someone who doesn't know is told, and isn't marked" {
@@ -52,4 +53,48 @@ test "a round that's half answered can't be checked" {
   expect tab.is_disabled("Check")
   tab.click(terms_for(second)[0].name)
   expect not tab.is_disabled("Check")
+}
+
+// She draws lanceolate 62% wide, and the third round comes back to that.
+fn open_gap_round() -> BrowserTab {
+  tab = open_tab("/")
+  tab.type("Leaf width", "62")
+  tab.type("Widest point", "27")
+  tab.click("Check")
+  tab.click("Next sprig")
+  skip_round(tab)
+  tab
+}
+
+test "a stretched term comes back as a sprig between the two meanings" {
+  tab = open_gap_round()
+  expect tab.texts(css(".eyebrow")) == ["Round 3 · Between two meanings"]
+  expect sprig_shown(tab) == Sprig { width: 50, widest: 27 }
+  expect not tab.has_text(css(".bench header"), "lanceolate")
+
+  tab.click("lanceolate")
+  tab.click("Check")
+  expect tab.has_text(css(".bench header"), "lanceolate")
+  expect tab.texts(css(".between figcaption"))
+    == ["Your “lanceolate”", "This one: ovate", "The glossary's “lanceolate”"]
+  for i, width in [62, 50, 23] {
+    expect tab.attribute(css(".between figure:nth-child({i + 1}) .blade"), "d")
+      == leaf.outline_path(Sprig { width, widest: 27 })
+  }
+
+  expect saved_notebook(tab).usages_of(:lanceolate).map(it => it.sprig.width) == [62, 50]
+}
+
+test "naming the sprig between rightly takes the stray out of the notebook" {
+  tab = open_gap_round()
+  tab.click("ovate")
+  tab.click("Check")
+  expect saved_notebook(tab).usages.map(it => it.term) == [:ovate]
+}
+
+test "being shown the answer leaves the stray where it was" {
+  tab = open_gap_round()
+  tab.click("ovate")
+  tab.click("I don't know")
+  expect saved_notebook(tab).usages.map(it => it.term) == [:lanceolate]
 }
