@@ -1,7 +1,9 @@
 import site
+import widgets/dialog
 import widgets/tabs
 
 import ./screens/explore { Explore }
+import ./screens/meanings { Meanings }
 import ./screens/naming_round { NamingRound }
 import ./screens/shaping_round { ShapingRound }
 import ./session
@@ -10,6 +12,7 @@ const config = site.Config { base: "./" }
 
 table Screen | label: Str {
   practise   | "Practise"
+  meanings   | "Your meanings"
   explore    | "Explore"
 }
 
@@ -36,9 +39,11 @@ view Page() {
             :shaping(round) => <ShapingRound key={session.round_number} round={round}/>
             :naming(round) => <NamingRound key={session.round_number} round={round}/>
           }
+          :meanings => <Meanings notebook={session.notebook} on.practise={@screen = :practise}/>
           :explore => <Explore/>
         }
       </tabs.Panel>
     </main>
+    <dialog.ConfirmDialog/>
   </div>
 }

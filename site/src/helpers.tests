@@ -1,8 +1,8 @@
 // What the page tests share.
 import json
-import test_tabs { BrowserTab, css }
+import test_tabs { BrowserTab, css, open_blank_tab }
 
-import ./rules/notebook { Notebook }
+import ./rules/notebook { Notebook, Usage }
 import ./rules/sprig { Sprig }
 
 // The sprig on the sheet, read back from the measurements that a screen reader is given.
@@ -32,4 +32,12 @@ pub fn skip_round(tab: BrowserTab) {
 pub fn saved_notebook(tab: BrowserTab) -> Notebook {
   text = tab.stored(:local, "notebook") else return Notebook {}
   json.try_decode<Notebook>(text) else panic("the saved notebook can't be read")
+}
+
+// Opens the page for someone who has already played.
+pub fn open_with(usages: [Usage], rounds_done: Size = 6) -> BrowserTab {
+  tab = open_blank_tab()
+  tab.store(:local, "notebook", json.encode(Notebook { usages, rounds_done }))
+  tab.visit("/")
+  tab
 }

@@ -2,7 +2,9 @@
 import random
 import storage
 
+import ./rules/gap { Gap }
 import ./rules/glossary { Term }
+import ./rules/naming { Naming }
 import ./rules/notebook { Notebook }
 import ./rules/round { Round }
 import ./rules/sprig { Sprig }
@@ -49,8 +51,17 @@ pub fn show_answer() {
   @saved.change(it => it.rounds_done += 1)
 }
 
-pub fn next_round() {
-  @round = deal()
+pub fn next_round() { begin(deal()) }
+
+pub fn try_gap(gap: Gap) { begin(:naming(Naming.of_gap(gap))) }
+
+pub fn start_afresh() {
+  @saved.set(Notebook {})
+  next_round()
+}
+
+fn begin(take fresh: Round) {
+  @round = fresh
   @round_number = @notebook.rounds_done + 1
   @stage = :open
   Window.focus("question")

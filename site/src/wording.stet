@@ -1,5 +1,7 @@
-// How the page puts dials and descriptions into words.
+// How the page puts dials, descriptions and findings into words.
 import ./rules/description { Description }
+import ./rules/glossary { Term }
+import ./rules/meaning { Finding }
 import ./rules/span { Span, span }
 import ./rules/sprig { Dial, Feature }
 
@@ -51,6 +53,31 @@ pub fn sentence(description: Description) -> Text {
   if description.term_for(:tip) is some(term) { clauses.push("tips {term.name}") }
   joined = clauses.join("; ") + "."
   joined[..1].upper_ascii() + joined[1..]
+}
+
+pub fn finding_in_brief(found: Finding) -> Text {
+  match found {
+    :untried => "no evidence yet"
+    :sound => "agrees so far"
+    :swapped(other) => "swapped with {other.name}"
+    :stretched(other) => "stretched into {other.name}"
+    :mistaken(other) => "used for {other.name}"
+    :overlooked(other) => "you called it {other.name}"
+  }
+}
+
+pub fn finding_in_full(term: Term, found: Finding) -> Text {
+  word = "“{term.name}”"
+  match found {
+    :untried => "There's nothing to show yet what you mean by {word}."
+    :sound => "Each sprig here that you've called {word} is one that the glossary would too."
+    :swapped(other) => "You seem to have {word} and “{other.name}” the wrong way round: you've used each for the other."
+    :stretched(other) =>
+      "Your {word} reaches too far: it takes in sprigs that the glossary calls {other.name}."
+    :mistaken(other) => "You've used {word} for what the glossary calls {other.name}."
+    :overlooked(other) =>
+      "Your {word} may be too narrow: you've called one of its sprigs {other.name}."
+  }
 }
 
 expect sentence(Description.of([:acute])) == "Tips acute."

@@ -70,6 +70,20 @@ spec fn has_used(notebook: Notebook, said: Term, truth: Term) -> Bool {
   }
 }
 
+// The term to look at first: a swap if there is one, and otherwise whatever comes nearest to that.
+pub fn most_in_need(notebook: Notebook) -> Term {
+  Term.all.min_by(term => rank(finding(notebook, term))) else panic("the glossary is empty")
+}
+
+table rank(found: Finding) -> Int {
+  :swapped(_)    => 0
+  :stretched(_)  => 1
+  :mistaken(_)   => 2
+  :overlooked(_) => 3
+  :sound         => 4
+  :untried       => 5
+}
+
 // The stretch of a dial over which she has used a term, or none if she hasn't used it.
 pub fn extent(notebook: Notebook, term: Term, dial: Dial) -> Span? {
   settings = notebook.usages_of(term).map(it => it.sprig.at(dial))

@@ -1,0 +1,76 @@
+import test_tabs { css, open_tab }
+
+import ../drawing/leaf
+import ../helpers { open_with, saved_notebook, sprig_shown }
+import ../rules/notebook { Usage }
+import ../rules/sprig { Sprig }
+
+with test_tabs
+
+// Ovate and obovate are swapped, acute is stretched, whorled is mistaken and serrate is sound.
+const muddle: List<Usage> = [
+  Usage { term: :acute, sprig: Sprig { tip: 70 } },
+  Usage { term: :acute, sprig: Sprig { tip: 140 } },
+  Usage { term: :ovate, sprig: Sprig { width: 60, widest: 70 } },
+  Usage { term: :obovate, sprig: Sprig { width: 60, widest: 30 } },
+  Usage { term: :whorled, sprig: Sprig { leaves: 2 } },
+  Usage { term: :serrate, sprig: Sprig { depth: 10, teeth: 90 } },
+]
+
+test "a newcomer is told why there's nothing to see" {
+  tab = open_tab("/")
+  tab.click("Your meanings")
+  expect tab.has_text(css(".tally"), "Nothing here yet.")
+  expect tab.count(css(".words small", text: "no evidence yet")) == 20
+  expect not tab.is_visible("Try one in between") and not tab.is_visible("Start afresh")
+}
+
+test "each word says how it stands, and only the sound ones are counted" {
+  tab = open_with(muddle)
+  tab.click("Your meanings")
+  expect tab.texts(css(".tally")) == ["You and the glossary agree on 1 of 20 words so far."]
+  expect tab.texts(css(".sound i")) == ["serrate"]
+  expect tab.texts(css(".troubled i"))
+    == ["ovate", "obovate", "acute", "obtuse", "opposite", "whorled"]
+  expect tab.texts(css(".troubled small")) == [
+    "swapped with obovate", "swapped with ovate", "stretched into obtuse", "you called it acute",
+    "you called it whorled", "used for opposite",
+  ]
+}
+
+test "a swap is shown first, and any word's own sprigs can be seen" {
+  tab = open_with(muddle)
+  tab.click("Your meanings")
+  expect tab.texts(css("#word dfn")) == ["ovate"]
+  tab.click(css("#word-acute"))
+  expect tab.texts(css(".finding"))
+    == ["Your “acute” reaches too far: it takes in sprigs that the glossary calls obtuse."]
+  expect tab.texts(css(".usage figcaption")) == ["yours: fits", "yours: obtuse"]
+  expect tab.attribute(css(".usage.stray .blade"), "d") == leaf.outline_path(Sprig { tip: 140 })
+}
+
+test "a word in trouble can be practised at once" {
+  tab = open_with(muddle)
+  tab.click("Your meanings")
+  tab.click(css("#word-acute"))
+  tab.click("Try one in between")
+
+  // Obtuse is clear of acute from 100°, and she has used acute at 140°.
+  expect 119 <= sprig_shown(tab).tip <= 121
+  tab.click("obtuse")
+  tab.click("Check")
+  tab.click("Your meanings")
+  expect tab.texts(css(".sound i")) == ["serrate", "acute", "obtuse"]
+}
+
+test "starting afresh asks first, and then forgets everything" {
+  tab = open_with(muddle)
+  tab.click("Your meanings")
+  tab.click("Start afresh")
+  tab.click("Cancel")
+  expect saved_notebook(tab).usages == muddle
+  tab.click("Start afresh")
+  tab.click("Forget them")
+  expect saved_notebook(tab) == Notebook {}
+  expect tab.texts(css("h2")) == ["Leaves lanceolate."]
+}

@@ -1,0 +1,45 @@
+// One term: what the learner takes it to mean, beside what the glossary does.
+import ../parts/pictures { FeaturePicture }
+import ../rules/borders { example }
+import ../rules/gap { gap_for }
+import ../rules/glossary { Term }
+import ../rules/meaning { finding }
+import ../rules/notebook { Notebook }
+import ../session
+import ../wording
+
+pub view Word(notebook: Notebook, term: Term, on.practise) {
+  <article id="word">
+    <header>
+      <div>
+        <h2><dfn>{term.name}</dfn> <small>{term.meaning}</small></h2>
+        <p class="finding">{wording.finding_in_full(term, finding(notebook, term))}</p>
+      </div>
+      if gap_for(notebook, term) is some(gap) {
+        <button
+          class="primary"
+          on.click={
+            session.try_gap(gap)
+            on.practise()
+          }
+        >
+          "Try one in between"
+        </button>
+      }
+    </header>
+    <div class="evidence">
+      <figure class="reference">
+        <FeaturePicture sprig={example(term)} feature={term.feature}/>
+        <figcaption>"the glossary's"</figcaption>
+      </figure>
+      for i, usage in notebook.usages_of(term) key i {
+        <figure class="usage" class.stray={not usage.fits()}>
+          <FeaturePicture sprig={usage.sprig} feature={term.feature}/>
+          <figcaption>
+            if usage.fits() { "yours: fits" } else { "yours: {usage.truth().name}" }
+          </figcaption>
+        </figure>
+      }
+    </div>
+  </article>
+}
