@@ -67,10 +67,11 @@ pub view TipLens(sprig: Sprig) {
 }
 
 pub view EdgeLens(sprig: Sprig) {
-  radius = lens_radius(sprig)
+  // Lobes are far apart, so the lens draws back to take in a few of them.
+  radius = lens_radius(sprig) * (1.0 + F64(sprig.depth) / 50.0)
   widest = blade.widest_point(sprig) * leaf.length
 
-  <Lens sprig={sprig} x={widest.x - radius * 0.25} y={-widest.y} radius={radius}/>
+  <Lens sprig={sprig} x={widest.x - radius * 0.35} y={-widest.y} radius={radius}/>
 }
 
 // The picture that shows this feature best.

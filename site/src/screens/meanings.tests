@@ -1,4 +1,4 @@
-import test_tabs { css, open_tab }
+import test_tabs { BoundingBox, css, open_tab }
 
 import ../drawing/leaf
 import ../helpers { open_with, saved_notebook, sprig_shown }
@@ -73,4 +73,28 @@ test "starting afresh asks first, and then forgets everything" {
   tab.click("Forget them")
   expect saved_notebook(tab) == Notebook {}
   expect tab.texts(css("h2")) == ["Leaves lanceolate."]
+}
+
+// Whether the middle of one element is inside another.
+fn is_in(inner: BoundingBox?, outer: BoundingBox?) -> Bool {
+  (some(small), some(large)) = (inner, outer) else panic("an element is missing")
+  large.x < small.x + small.width / 2.0 < large.x + large.width
+    and large.y < small.y + small.height / 2.0 < large.y + large.height
+}
+
+test "the map puts each answer on the right territory, with her meaning round them all" {
+  tab = open_with([
+    Usage { term: :lanceolate, sprig: Sprig { width: 20, widest: 25 } },
+    Usage { term: :lanceolate, sprig: Sprig { width: 60, widest: 70 } },
+  ])
+
+  tab.click("Your meanings")
+  expect tab.texts(css(".chosen")) == ["lanceolate"]
+  (fitting, stray) =
+    (tab.bounding_box(css(".dot:not(.stray)")), tab.bounding_box(css(".dot.stray")))
+  (glossarys, hers) = (tab.bounding_box(css(".chosen")), tab.bounding_box(css(".hers")))
+  expect is_in(fitting, glossarys) and not is_in(stray, glossarys)
+  expect is_in(stray, tab.bounding_box(css(".territory", text: "obovate")))
+  expect is_in(fitting, hers) and is_in(stray, hers)
+  expect not is_in(tab.bounding_box(css(".territory", text: "orbicular")), hers)
 }

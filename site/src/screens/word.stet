@@ -1,5 +1,6 @@
 // One term: what the learner takes it to mean, beside what the glossary does.
 import ../parts/pictures { FeaturePicture }
+import ../parts/term_map { TermMap }
 import ../rules/borders { example }
 import ../rules/gap { gap_for }
 import ../rules/glossary { Term }
@@ -27,6 +28,7 @@ pub view Word(notebook: Notebook, term: Term, on.practise) {
         </button>
       }
     </header>
+    <TermMap notebook={notebook} term={term}/>
     <div class="evidence">
       <figure class="reference">
         <FeaturePicture sprig={example(term)} feature={term.feature}/>
