@@ -3,6 +3,7 @@ import widgets/dialog
 import widgets/tabs
 
 import ./screens/explore { Explore }
+import ./screens/glossary_page { GlossaryPage }
 import ./screens/meanings { Meanings }
 import ./screens/naming_round { NamingRound }
 import ./screens/shaping_round { ShapingRound }
@@ -13,6 +14,7 @@ const config = site.Config { base: "./" }
 table Screen | label: Str {
   practise   | "Practise"
   meanings   | "Your meanings"
+  glossary   | "Glossary"
   explore    | "Explore"
 }
 
@@ -40,6 +42,7 @@ view Page() {
             :naming(round) => <NamingRound key={session.round_number} round={round}/>
           }
           :meanings => <Meanings notebook={session.notebook} on.practise={@screen = :practise}/>
+          :glossary => <GlossaryPage/>
           :explore => <Explore/>
         }
       </tabs.Panel>

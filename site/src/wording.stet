@@ -29,7 +29,7 @@ pub fn range(dial: Dial, values: Span) -> Text {
     :width => "{number}% as wide as long"
     :widest => "widest {number}% of the way up"
     :depth => "cut {number}% of the way to the midrib"
-    :teeth => "teeth at {number} from rounded (0) to saw-like (100)"
+    :teeth => "tooth shape {number} out of 100"
     :tip => "tip angle {number}°"
     :leaves => "{number} {if values.high == 1 { "leaf" } else { "leaves" }} at a node"
   }

@@ -61,7 +61,7 @@ view Lens(sprig: Sprig, x: F64, y: F64, radius: F64) {
 fn lens_radius(sprig: Sprig) -> F64 { 14.0 + 0.62 * F64(sprig.width) }
 
 pub view TipLens(sprig: Sprig) {
-  radius = lens_radius(sprig) * 1.25
+  radius = lens_radius(sprig) * 1.45
 
   <Lens sprig={sprig} x={0.0} y={radius * 0.55 - leaf.length} radius={radius}/>
 }

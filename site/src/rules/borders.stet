@@ -34,11 +34,22 @@ pub fn is_clear(sprig: Sprig, feature: Feature) -> Bool {
 pub fn example(term: Term) -> Sprig {
   claim term.covers(result) and is_clear(result, term.feature)
 
-  // A leaf that's broad at the top looks pinched unless its tip is blunt.
-  plain = if term is :obovate | :orbicular { Sprig { tip: 154 } } else { Sprig {} }
+  // These shapes look pinched unless their tips are blunt.
+  plain = if term is :elliptic | :obovate | :orbicular { Sprig { tip: 154 } } else { Sprig {} }
   Sprig.from_dials(dial => {
     if stated(term, dial) == dial.range { plain.at(dial) } else { heartland(term, dial).middle() }
   })
+}
+
+// The example with each of its term's dials at the bottom of its range, and then at the top.
+pub fn extremes(term: Term) -> (Sprig, Sprig) {
+  var least = example(term), most = example(term)
+  for dial in term.dials() {
+    least = least.turned(dial, stated(term, dial).low)
+    most = most.turned(dial, stated(term, dial).high)
+  }
+
+  (least, most)
 }
 
 test "the margins are as wide as the README says" {
