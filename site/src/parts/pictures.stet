@@ -13,9 +13,18 @@ view Leaf(sprig: Sprig) {
   <path class="midrib" d={leaf.midrib_path(sprig)}/>
 }
 
+// The part of the plane that a leaf's picture shows.
+pub data Frame { left: F64, top: F64, width: F64, height: F64 }
+
+pub const leaf_frame = Frame { left: -160.0, top: -315.0, width: 320.0, height: 355.0 }
+
 // `ghost` is another leaf, whose outline is drawn over this one.
 pub view LeafPicture(sprig: Sprig, ghost: Sprig? = none) {
-  <svg class="leaf-picture" viewBox="-160 -315 320 355" aria-hidden="true">
+  <svg
+    class="leaf-picture"
+    viewBox="{leaf_frame.left} {leaf_frame.top} {leaf_frame.width} {leaf_frame.height}"
+    aria-hidden="true"
+  >
     <Leaf sprig={sprig}/>
     if ghost is some(other) { <path class="ghost-leaf" d={leaf.outline_path(other)}/> }
   </svg>

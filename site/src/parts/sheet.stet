@@ -4,7 +4,8 @@ import ../wording
 import ./pictures { EdgeLens, LeafPicture, SprigPicture, TipLens }
 
 // `ghost` is a sprig that would have fitted. Its leaf is drawn over this one's, if they differ.
-pub view Sheet(sprig: Sprig, ghost: Sprig? = none) {
+// Any children are placed over the large leaf.
+pub view Sheet(sprig: Sprig, ghost: Sprig? = none, children: view() = view() {}) {
   live outline = if ghost?.grafted(:arrangement, sprig) == sprig { none } else { ghost }
 
   // Someone who can't see the drawing gets its measurements, which don't give its names away.
@@ -16,6 +17,7 @@ pub view Sheet(sprig: Sprig, ghost: Sprig? = none) {
       <LeafPicture sprig={sprig} ghost={@outline}/> if @outline is not none {
         <p class="legend">"Dashed: a leaf that fits"</p>
       }
+      children()
     </div>
     <div class="lenses">
       <div><TipLens sprig={sprig}/>"tip"</div>

@@ -76,8 +76,7 @@ test "starting afresh asks first, and then forgets everything" {
 }
 
 // Whether the middle of one element is inside another.
-fn is_in(inner: BoundingBox?, outer: BoundingBox?) -> Bool {
-  (some(small), some(large)) = (inner, outer) else panic("an element is missing")
+fn is_in(small: BoundingBox, large: BoundingBox) -> Bool {
   large.x < small.x + small.width / 2.0 < large.x + large.width
     and large.y < small.y + small.height / 2.0 < large.y + large.height
 }

@@ -1,6 +1,7 @@
 // The bench for a shaping round.
 import ../parts/actions { Actions }
 import ../parts/controls { Controls }
+import ../parts/grip { Grip }
 import ../parts/lesson { Comparison, Lesson }
 import ../parts/sheet { Sheet }
 import ../rules/description { Description }
@@ -23,7 +24,11 @@ pub view ShapingRound(round: Shaping) {
         "From a description of {round.plant.common_name}, " <i>{round.plant.latin_name}</i>
       </p>
     </header>
-    <Sheet sprig={@drawn} ghost={@ghost}/>
+    <Sheet sprig={@drawn} ghost={@ghost}>
+      if session.stage == :open {
+        <Grip sprig={round.sprig} on.change={session.reshape(value)}/>
+      }
+    </Sheet>
     <div class="panel">
       match session.stage {
         :open => {
