@@ -67,7 +67,7 @@ h1, h2, h3 { font-family: var(--font-heading); font-weight: 500; letter-spacing:
 .bench > .sheet { grid-area: sheet; position: sticky; top: 0.5rem; z-index: 1 }
 .bench > .panel { grid-area: panel; display: grid; gap: 1.25rem }
 
-.bench > header h2:focus { outline: none }
+#question { outline: none; scroll-margin-top: 10rem }
 .hint { color: var(--muted-foreground); font-size: 0.875rem }
 .verdict { padding-top: 1rem; border-top: 1px solid var(--rule); font-weight: 600 }
 .lessons { display: grid; gap: 0.6rem; margin: 0; padding: 0; list-style: none }

@@ -1,8 +1,10 @@
 import test_tabs { BrowserTab, css, open_blank_tab, open_tab }
 
-import ./helpers { saved_notebook }
+import ./helpers { open_with, saved_notebook, skip_round, sprig_shown }
+import ./rules/borders { example, is_clear }
+import ./rules/glossary { Term, term_of }
 import ./rules/notebook { Notebook, Usage }
-import ./rules/sprig { Sprig }
+import ./rules/sprig { Feature, Sprig }
 
 with test_tabs
 
@@ -39,4 +41,55 @@ test "a saved sprig that no control could draw is set aside" {
   tab.store(:local, "notebook", `{"usages":[{"term":"ovate","sprig":{"width":0}}],"rounds_done":5}`)
   tab.visit("/")
   expect tab.texts(css("h2")) == ["Leaves lanceolate."]
+}
+
+// Reads the description off the page, and sets the sliders to the glossary's example of each word.
+fn shape_to_fit(tab: BrowserTab) {
+  sentence = tab.texts(css("h2"))[0].replace(",", "").replace(";", "").replace(".", "")
+  for term in sentence.words().list().filter_map(word => Term.from_name(word)) {
+    for dial in term.dials() {
+      tab.type(css("#dial-{dial.name}"), "{example(term).at(dial)}")
+    }
+  }
+}
+
+fn name_what_is_drawn(tab: BrowserTab) {
+  sprig = sprig_shown(tab)
+  for feature in Feature.all {
+    expect is_clear(sprig, feature)
+    if tab.texts(css("legend")).has(feature.label) { tab.click(term_of(sprig, feature).name) }
+  }
+}
+
+test "someone who knows the words gets every round right, and is accused of nothing" {
+  set_time_limit(120s)
+  tab = open_tab("/")
+  for _ in 0..30 {
+    if tab.count(css("legend")) == 0 { shape_to_fit(tab) } else { name_what_is_drawn(tab) }
+    tab.click("Check")
+    expect tab.count(css(".lesson.right")) > 0 and tab.count(css(".lesson.wrong")) == 0
+    tab.click("Next sprig")
+  }
+
+  tab.click("Your meanings")
+  expect tab.count(css(".troubled")) == 0 and tab.count(css(".sound")) >= 15
+}
+
+test "every screen fits a small phone" {
+  tab = open_with([Usage { term: :oblanceolate, sprig: Sprig {} }], rounds_done: 14)
+  tab.resize(340, 700)
+  for _ in 0..3 {
+    expect not tab.overflows_horizontally(css("html"))
+    skip_round(tab)
+  }
+
+  for screen in ["Your meanings", "Glossary", "Explore"] {
+    tab.click(screen)
+    expect not tab.overflows_horizontally(css("html"))
+  }
+}
+
+test "clicking about at random breaks nothing" {
+  set_time_limit(120s)
+  open_with([Usage { term: :lobed, sprig: Sprig {} }]).run_random_steps(150)
 }

@@ -38,7 +38,7 @@ pub fn choose(term: Term) {
 pub fn check() {
   if @stage != :open or not @round.is_ready() { return }
   answered = @round
-  @stage = :checked
+  finish(:checked)
   @saved.change(it => {
     answered.write_up(edit it)
     it.rounds_done += 1
@@ -47,8 +47,14 @@ pub fn check() {
 
 pub fn show_answer() {
   if @stage != :open { return }
-  @stage = :shown
+  finish(:shown)
   @saved.change(it => it.rounds_done += 1)
+}
+
+// On a phone the page may have been scrolled past the place where the answer appears.
+fn finish(ending: Stage) {
+  @stage = ending
+  Window.scroll_into_view("question")
 }
 
 pub fn next_round() { begin(deal()) }

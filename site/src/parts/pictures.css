@@ -45,3 +45,12 @@ path {
 /* Each kind of picture fits the same square. */
 .feature-picture { position: relative; width: 100%; aspect-ratio: 1 }
 .feature-picture svg { position: absolute; height: 100% }
+
+/* A new sprig's leaves open from their stalks, from the lowest up. */
+@media (prefers-reduced-motion: no-preference) {
+  .unfurling { transform-origin: 0 30px; animation: unfurl 380ms ease-out backwards }
+}
+
+@keyframes unfurl {
+  from { scale: 0.1 0.4; opacity: 0 }
+}

@@ -50,7 +50,7 @@ view Foliage(sprig: Sprig, is_behind: Bool) {
       class.behind={is_behind}
       transform="translate({placed.node.x} {placed.node.y}) rotate({placed.lean}) scale({scale}) translate(0 -30)"
     >
-      <Leaf sprig={sprig}/>
+      <g class="unfurling" style.animation-delay="{i * 35}ms"><Leaf sprig={sprig}/></g>
     </g>
   }
 }

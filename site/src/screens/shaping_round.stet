@@ -37,7 +37,7 @@ pub view ShapingRound(round: Shaping) {
             if session.round_number == 1 {
               "Shape the leaf that the word brings to mind, even if it's a guess. That's how the page learns what you think it means. "
             }
-            "Anything that the description leaves out is up to you."
+            "Change a described feature before you check. Anything that's left out is up to you."
           </p>
         }
         :checked => <Marks description={round.description} sprig={round.sprig}/>
@@ -50,7 +50,11 @@ pub view ShapingRound(round: Shaping) {
 
 view Marks(description: Description, sprig: Sprig) {
   <p class="verdict" role="status">
-    if description.accepts(sprig) { "That fits the description." } else { "That doesn't fit yet." }
+    if description.accepts(sprig) {
+      "That fits the description."
+    } else {
+      "That doesn't fit the description."
+    }
   </p>
   <ul class="lessons">
     for mark in description.marks(sprig) {

@@ -33,7 +33,7 @@ test "features that the description leaves out aren't marked" {
 test "a miss is named, measured and drawn over" {
   tab = draw_first_round(34, 30)
   tab.click("Check")
-  expect tab.is_visible("That doesn't fit yet.")
+  expect tab.is_visible("That doesn't fit the description.")
   expect tab.texts(css(".remark")) == ["What you drew is ovate."]
   expect tab.texts(css(".gauge span")) == ["13–33% as wide as long", "widest 20–40% of the way up"]
   expect tab.texts(css(".gauge b")) == ["yours: 34%", "yours: 30%"]
