@@ -14,6 +14,7 @@ pub view Actions(is_ready: Bool) {
       <button
         class="primary"
         autofocus
+        aria-describedby="verdict"
         on.click={if event.click_count < 2 { session.next_round() }}
       >
         "Next sprig"

@@ -49,3 +49,12 @@ figcaption { font: italic 0.85rem var(--font-heading) }
 }
 
 .outside .pin { background: var(--stray) }
+
+.pattern {
+  margin-top: 0.4rem;
+  padding-left: 0.7rem;
+  border-left: 3px solid var(--pencil);
+  color: var(--pencil);
+  font-size: 0.9rem;
+  line-height: 1.35;
+}

@@ -3,15 +3,20 @@ import icons { Icon }
 
 import ../rules/borders { example }
 import ../rules/glossary { Term, stated }
+import ../rules/meaning { finding }
 import ../rules/span { Span }
 import ../rules/sprig { Dial, Sprig }
+import ../session
 import ../wording
 import ./pictures { FeaturePicture }
 
 pub type Tone = right | wrong | plain
 
-// A term and its meaning, with whatever else there is to say about it.
+// A term and its meaning, with whatever else there is to say about it. If a mistake is part of a
+// pattern, the card says so.
 pub view Lesson(term: Term, tone: Tone, children: view()) {
+  live found = finding(session.notebook, term)
+
   <li class="lesson {tone.name}">
     <h3>
       match tone {
@@ -23,6 +28,9 @@ pub view Lesson(term: Term, tone: Tone, children: view()) {
       <small>{term.meaning}</small>
     </h3>
     children()
+    if tone == :wrong and @found is :swapped(_) | :stretched(_) {
+      <p class="pattern">{wording.finding_in_full(term, @found)}</p>
+    }
   </li>
 }
 

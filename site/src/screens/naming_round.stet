@@ -70,7 +70,7 @@ view Choices(feature: Feature, chosen: Term?) {
 }
 
 view Marks(answer: Description, sprig: Sprig) {
-  <p class="verdict" role="status">
+  <p id="verdict" class="verdict" role="status">
     if answer.accepts(sprig) {
       "That's what the glossary calls it."
     } else {
@@ -91,7 +91,7 @@ view Marks(answer: Description, sprig: Sprig) {
 }
 
 view Answer(features: [Feature], sprig: Sprig) {
-  <p class="verdict" role="status">"Here's what the glossary calls it."</p>
+  <p id="verdict" class="verdict" role="status">"Here's what the glossary calls it."</p>
   <ul class="lessons">
     for feature in features {
       term = term_of(sprig, feature)

@@ -49,7 +49,7 @@ pub view ShapingRound(round: Shaping) {
 }
 
 view Marks(description: Description, sprig: Sprig) {
-  <p class="verdict" role="status">
+  <p id="verdict" class="verdict" role="status">
     if description.accepts(sprig) {
       "That fits the description."
     } else {
@@ -71,7 +71,7 @@ view Marks(description: Description, sprig: Sprig) {
 }
 
 view Answer(description: Description, sprig: Sprig) {
-  <p class="verdict" role="status">"Here's a sprig that fits."</p>
+  <p id="verdict" class="verdict" role="status">"Here's a sprig that fits."</p>
   <ul class="lessons">
     for term in description.terms() {
       <Lesson term={term} tone={:plain}>

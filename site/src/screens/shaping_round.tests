@@ -1,6 +1,8 @@
 import test_tabs { BrowserTab, css, open_tab }
 
 import ../drawing/leaf
+import ../helpers { open_with }
+import ../rules/notebook { Usage }
 
 with test_tabs
 
@@ -77,4 +79,33 @@ test "a half-shaped sprig waits while another screen is open" {
   tab.type("Leaf width", "90")
   tab.click("Practise")
   expect tab.value("Leaf width") == "20"
+}
+
+test "a mistake that completes a swap says so, and a first mistake doesn't" {
+  first = draw_first_round(20, 70)
+  first.click("Check")
+  expect first.count(css(".pattern")) == 0
+
+  tab = open_with(
+    [Usage { term: :oblanceolate, sprig: Sprig { width: 20, widest: 25 } }],
+    rounds_done: 0,
+  )
+  tab.type("Leaf width", "20")
+  tab.type("Widest point", "70")
+  tab.click("Check")
+  expect tab.texts(css(".pattern")) == [
+    "You seem to have “lanceolate” and “oblanceolate” the wrong way round: you've used each for the other.",
+  ]
+}
+
+test "a gauge's band and pin are where its numbers say" {
+  tab = draw_first_round(52, 30)
+  tab.click("Check")
+
+  // The track has a cell for each of the 97 widths, from 4 to 100.
+  track = tab.bounding_box(css(".outside .track"))
+  (band, pin) = (tab.bounding_box(css(".outside .band")), tab.bounding_box(css(".outside .pin")))
+  cell = track.width / 97.0
+  expect (band.x - track.x).is_near(9.0 * cell, 0.5) and band.width.is_near(21.0 * cell, 0.5)
+  expect (pin.x + pin.width / 2.0 - track.x).is_near(48.5 * cell, 0.5)
 }
