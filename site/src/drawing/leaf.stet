@@ -46,8 +46,8 @@ fn tooth_profile(sprig: Sprig, share: F64) -> (F64, F64) {
   lean = ramp(F64(sprig.teeth), 54.0, 84.0)
   tooth = mix(mix(scalloped, prickly, sharpness), straight, lean)
 
-  // A lobe has full sides even when it's pointed, which sets it apart from a large tooth.
-  lobe = mix(scalloped, straight, sharpness * 0.6)
+  // Lobes have full sides and open bays between them, which sets them apart from large teeth.
+  lobe = mix(ramp(straight * straight.sqrt(), 0.0, 1.0), straight, sharpness * 0.5)
   cut = mix(tooth, lobe, ramp(F64(sprig.depth), 21.0, 28.0))
   (share - 0.62 * lean * cut, cut)
 }

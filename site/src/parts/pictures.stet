@@ -6,11 +6,11 @@ import ../rules/sprig { Feature, Sprig }
 
 // A leaf with its stalk. The blade begins at the origin, and points up.
 view Leaf(sprig: Sprig) {
-  <path class="stalk" d="M0,30 V0"/>
   <path class="blade" d={leaf.outline_path(sprig)}/>
   <path class="fold" d={leaf.half_path(sprig)}/>
   <path class="veins" d={leaf.veins_path(sprig)}/>
   <path class="midrib" d={leaf.midrib_path(sprig)}/>
+  <path class="stalk" d="M0,30 V-1"/>
 }
 
 // The part of the plane that a leaf's picture shows.
