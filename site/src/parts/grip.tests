@@ -13,7 +13,7 @@ fn point_on_leaf(tab: BrowserTab, across: F64, up: F64) {
 
 test "dragging the grip shapes the leaf, until it's let go" {
   tab = open_tab("/")
-  point_on_leaf(tab, 23.0, 50.0)
+  point_on_leaf(tab, 22.0, 50.0)
   tab.pointer_down()
   point_on_leaf(tab, 10.0, 30.0)
   tab.pointer_up()
@@ -26,7 +26,7 @@ test "dragging the grip shapes the leaf, until it's let go" {
 
 test "a drag past the midrib and the tip stops at the ends of the dials" {
   tab = open_tab("/")
-  point_on_leaf(tab, 23.0, 50.0)
+  point_on_leaf(tab, 22.0, 50.0)
   tab.pointer_down()
   point_on_leaf(tab, -40.0, 102.0)
   expect sprig_shown(tab) == Sprig { width: 4, widest: 80 }

@@ -3,7 +3,8 @@ import ./glossary { Term, stated, term_of }
 import ./span { Span, span }
 import ./sprig { Dial, Feature, Sprig }
 
-// How far a specimen stays from a border. Leaves are counted, so they have no borderline cases.
+// The least that a specimen stays from a border. Leaves are counted, so they have no borderline
+// cases.
 pub table margin(dial: Dial) -> Int {
   :width  => 4
   :widest => 5
@@ -13,14 +14,27 @@ pub table margin(dial: Dial) -> Int {
   :leaves => 0
 }
 
+// The eye judges a size by proportion, so a border between large sizes needs more room.
+fn clearance(dial: Dial, border: Int) -> Int {
+  match dial {
+    :width => max(margin(dial), border / 10)
+    :depth => max(margin(dial), border / 4)
+    else => margin(dial)
+  }
+}
+
 // A term's range without its margins. The end of a dial isn't a border, so it needs none.
 pub fn heartland(term: Term, dial: Dial) -> Span {
   claim stated(term, dial).low <= result.low <= result.high <= stated(term, dial).high
 
   range = stated(term, dial)
   span(
-    if range.low == dial.range.low { range.low } else { range.low + margin(dial) },
-    if range.high == dial.range.high { range.high } else { range.high - margin(dial) },
+    if range.low == dial.range.low { range.low } else { range.low + clearance(dial, range.low) },
+    if range.high == dial.range.high {
+      range.high
+    } else {
+      range.high - clearance(dial, range.high)
+    },
   )
 }
 
@@ -28,6 +42,17 @@ pub fn heartland(term: Term, dial: Dial) -> Span {
 pub fn is_clear(sprig: Sprig, feature: Feature) -> Bool {
   term = term_of(sprig, feature)
   Dial.all.all(dial => heartland(term, dial).has(sprig.at(dial)))
+}
+
+// A term's own dials are enough to settle that a sprig has that name, and is clear.
+pub proof fn is_in_heartland(term: Term, sprig: Sprig) {
+  require every dial: Dial {
+    dial.feature != term.feature or heartland(term, dial).has(sprig.at(dial))
+  }
+
+  claim term_of(sprig, term.feature) == term and is_clear(sprig, term.feature)
+
+  prove term.covers(sprig)
 }
 
 // The glossary's own picture of a term: the middle of its heartland, on an otherwise plain sprig.
@@ -56,7 +81,13 @@ test "the margins are as wide as the README says" {
   expect Dial.all.map(dial => margin(dial)) == [4, 5, 3, 10, 10, 0]
 }
 
+test "borders between large sizes get more room" {
+  expect heartland(:elliptic, :width) == span(17, 72)
+    and heartland(:orbicular, :width) == span(88, 100)
+  expect heartland(:serrate, :depth) == span(7, 18) and heartland(:lobed, :depth) == span(31, 60)
+}
+
 test "the glossary's example changes only what its term is about" {
   expect example(:lanceolate) == Sprig { width: 23, widest: 27 }
-  expect example(:lobed) == Sprig { depth: 44 }
+  expect example(:lobed) == Sprig { depth: 45 }
 }

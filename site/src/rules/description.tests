@@ -19,5 +19,5 @@ test "a second term for a feature replaces the first" {
 
 test "a correction keeps whatever was right or left out" {
   expect narrow_and_sawn.corrected(Sprig { width: 30, widest: 38, tip: 200 })
-    == Sprig { width: 30, widest: 38, depth: 14, teeth: 88, tip: 200 }
+    == Sprig { width: 30, widest: 38, depth: 12, teeth: 88, tip: 200 }
 }

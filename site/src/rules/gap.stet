@@ -1,5 +1,5 @@
 // Finds a sprig that lies between the learner's meaning of a term and the glossary's.
-import ./borders { example, is_clear }
+import ./borders { example, is_clear, is_in_heartland }
 import ./glossary { Term, stated, term_of }
 import ./notebook { Notebook, Usage }
 import ./specimen { Specimen }
@@ -28,8 +28,7 @@ pub fn Gap.new(stray: Usage) -> Gap {
 
   // The other features are plain, so that they don't distract.
   rough = example(term_of(chosen, feature)).grafted(feature, chosen)
-  prove term_of(chosen, feature).covers(rough)
-  prove is_clear(rough, feature)
+  proof is_in_heartland(term_of(chosen, feature), rough)
   Gap { stray, specimen: Specimen.near(rough) }
 }
 

@@ -2,7 +2,7 @@
 // terms.
 import random { Rng }
 
-import ./borders { example, heartland, is_clear, margin }
+import ./borders { example, heartland, is_clear, is_in_heartland, margin }
 import ./glossary { term_of }
 import ./plants { Plant }
 import ./sprig { Dial, Feature, Sprig }
@@ -22,21 +22,11 @@ pub fn Specimen.near(rough: Sprig) -> Specimen {
     heartland(term_of(rough, dial.feature), dial).nearest(rough.at(dial))
   })
 
-  prove every feature: Feature { term_of(sprig, feature) == term_of(rough, feature) } by {
-    keeps_its_name(rough, sprig, feature)
-  }
-
+  proof is_in_heartland(term_of(rough, :shape), sprig)
+  proof is_in_heartland(term_of(rough, :edge), sprig)
+  proof is_in_heartland(term_of(rough, :tip), sprig)
+  proof is_in_heartland(term_of(rough, :arrangement), sprig)
   Specimen { sprig }
-}
-
-proof fn keeps_its_name(rough: Sprig, moved: Sprig, feature: Feature) {
-  require every dial: Dial {
-    heartland(term_of(rough, dial.feature), dial).has(moved.at(dial))
-  }
-
-  claim term_of(moved, feature) == term_of(rough, feature)
-
-  prove term_of(rough, feature).covers(moved)
 }
 
 // Someone who misjudges a specimen by as much as a margin, on every dial at once, still has the
