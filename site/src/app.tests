@@ -93,3 +93,14 @@ test "clicking about at random breaks nothing" {
   set_time_limit(120s)
   open_with([Usage { term: :lobed, sprig: Sprig {} }]).run_random_steps(150)
 }
+
+test "both kinds of round can be played from the keyboard" {
+  tab = open_tab("/")
+  tab.press_in("Leaf width", "left")
+  expect sprig_shown(tab).width == 43
+  tab.press_in("Check", "enter")
+  tab.press("enter")
+  for key in ["tab", "space", "tab", "enter"] { tab.press(key) }
+
+  expect saved_notebook(tab).usages.size == 2
+}

@@ -28,6 +28,16 @@ test "shaping, naming and gaps take turns" (seed: u32) {
   expect after(8, seed, usages: usages) is :naming(probe) and probe.subject is :gap(_)
 }
 
+test "the one word that she hasn't tried comes up more than its share" {
+  usages = Term.all.filter(term => term != :lobed).map(term => Usage { term, sprig: example(term) })
+  asked = List
+    .filled_by(200, seed => after(3, u32(seed), usages: usages))
+    .count(round => round is :shaping(it) and it.description.says(:lobed))
+
+  // An even share would be 10, and its weight of 5 in 24 makes that about 42.
+  expect 28 <= asked <= 56
+}
+
 // Plays rounds as someone who takes each term to mean `belief(term)`, which has to be its own
 // inverse.
 fn play(edit notebook: Notebook, edit rng: Rng, rounds: Int, belief: fn(Term) -> Term) {

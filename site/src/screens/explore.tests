@@ -50,3 +50,22 @@ test "the tooth slider says why it does nothing to a smooth edge" {
   tab.type("Edge cuts", "0")
   expect tab.is_visible("Cut the edge to see its teeth")
 }
+
+// Whether a lens shows this sprig's leaf, with this point of it in view.
+fn looks_at(tab: BrowserTab, lens: Int, drawn: Sprig, x: F64, y: F64) -> Bool {
+  selector = ".lenses > :nth-child({lens})"
+  view_box = tab.attribute(css("{selector} svg"), "viewBox") else ""
+  [left, top, width, height] =
+    view_box.words().list().filter_map(it => it.to_float()) else return false
+  tab.attribute(css("{selector} .blade"), "d") == leaf.outline_path(drawn)
+    and left < x < left + width
+    and top < y < top + height
+}
+
+test "the lenses look at the tip and the widest point" {
+  tab = open_explore()
+  drawn = Sprig { width: 46, widest: 32, depth: 12, teeth: 88, tip: 62, leaves: 2 }
+
+  // The leaf is 300 long, so it's widest 69 from the midrib and 96 up.
+  expect looks_at(tab, 1, drawn, 0.0, -300.0) and looks_at(tab, 2, drawn, 69.0, -96.0)
+}

@@ -45,6 +45,7 @@ test "a swap is shown first, and any word's own sprigs can be seen" {
   tab.click(css("#word-acute"))
   expect tab.texts(css(".finding"))
     == ["Your “acute” reaches too far: it takes in sprigs that the glossary calls obtuse."]
+  expect tab.attribute(css(".reference .blade"), "d") == leaf.outline_path(Sprig { tip: 67 })
   expect tab.texts(css(".usage figcaption")) == ["yours: fits", "yours: obtuse"]
   expect tab.attribute(css(".usage.stray .blade"), "d") == leaf.outline_path(Sprig { tip: 140 })
 }
@@ -96,4 +97,16 @@ test "the map puts each answer on the right territory, with her meaning round th
   expect is_in(stray, tab.bounding_box(css(".territory", text: "obovate")))
   expect is_in(fitting, hers) and is_in(stray, hers)
   expect not is_in(tab.bounding_box(css(".territory", text: "orbicular")), hers)
+}
+
+test "a map of rows does the same" {
+  tab = open_with(muddle)
+  tab.click("Your meanings")
+  tab.click(css("#word-acute"))
+  (fitting, stray) =
+    (tab.bounding_box(css(".dot:not(.stray)")), tab.bounding_box(css(".dot.stray")))
+  expect is_in(fitting, tab.bounding_box(css(".chosen")))
+  expect is_in(stray, tab.bounding_box(css(".territory", text: "obtuse")))
+  expect is_in(fitting, tab.bounding_box(css(".hers")))
+    and is_in(stray, tab.bounding_box(css(".hers")))
 }

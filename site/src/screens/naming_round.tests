@@ -75,6 +75,7 @@ test "a stretched term comes back as a sprig between the two meanings" {
   tab.click("lanceolate")
   tab.click("Check")
   expect tab.has_text(css(".bench header"), "lanceolate")
+  expect tab.texts(css(".gauge.outside p > *")) == ["13–33% as wide as long", "this one: 50%"]
   expect tab.texts(css(".between figcaption"))
     == ["Your “lanceolate”", "This one: ovate", "The glossary's “lanceolate”"]
   for i, width in [62, 50, 23] {

@@ -40,6 +40,8 @@ test "a miss is named, measured and drawn over" {
   expect tab.texts(css(".gauge span")) == ["13–33% as wide as long", "widest 20–40% of the way up"]
   expect tab.texts(css(".gauge b")) == ["yours: 34%", "yours: 30%"]
   expect tab.texts(css(".gauge.outside b")) == ["yours: 34%"]
+  expect tab.attribute(css(".lesson .blade"), "d")
+    == leaf.outline_path(Sprig { width: 23, widest: 27 })
   expect tab.attribute(css(".ghost-leaf"), "d")
     == leaf.outline_path(Sprig { width: 23, widest: 27 })
 }
@@ -55,6 +57,7 @@ test "someone who doesn't know is shown a sprig that fits" {
   tab = open_tab("/")
   tab.click("I don't know")
   expect tab.is_visible("Here's a sprig that fits.")
+  expect tab.texts(css(".gauge b")) == ["this one: 23%", "this one: 27%"]
   expect tab.attribute(css(".one-leaf .blade"), "d")
     == leaf.outline_path(Sprig { width: 23, widest: 27 })
 }
