@@ -1,4 +1,4 @@
-import test_tabs { BoundingBox, css, open_tab }
+import test_tabs { BoundingBox, BrowserTab, css, open_tab }
 
 import ../drawing/leaf
 import ../helpers { open_with, saved_notebook, sprig_shown }
@@ -109,4 +109,77 @@ test "a map of rows does the same" {
   expect is_in(stray, tab.bounding_box(css(".territory", text: "obtuse")))
   expect is_in(fitting, tab.bounding_box(css(".hers")))
     and is_in(stray, tab.bounding_box(css(".hers")))
+}
+
+fn lanceolate_at(widths: [Int]) -> List<Usage> {
+  widths.map(width => Usage { term: :lanceolate, sprig: Sprig { width, widest: 30 } })
+}
+
+// Asks for a sprig between her meaning of a term and the glossary's, and returns the one shown.
+fn try_between(tab: BrowserTab, term: Term) -> Sprig {
+  tab.click("Your meanings")
+  tab.click(css("#word-{term.name}"))
+  tab.click("Try one in between")
+  sprig_shown(tab)
+}
+
+// Names the sprig, and returns whether that was marked right.
+fn answer(tab: BrowserTab, term: Term) -> Bool {
+  tab.click(term.name)
+  tab.click("Check")
+  tab.is_visible("That's what the glossary calls it.")
+}
+
+fn standing(tab: BrowserTab, term: Term) -> Text {
+  tab.click("Your meanings")
+  tab.texts(css("#word-{term.name} small"))[0]
+}
+
+fn wrong_widths(tab: BrowserTab, term: Term) -> List<Int> {
+  saved_notebook(tab).usages_of(term).filter(it => not it.fits()).map(it => it.sprig.width)
+}
+
+test "a near miss doesn't hide the broad leaves that she still calls lanceolate" {
+  tab = open_with(lanceolate_at([60, 50, 35]))
+  shown = try_between(tab, :lanceolate)
+  expect Term.ovate.covers(shown) and 38 <= shown.width <= 50
+  expect not answer(tab, :lanceolate)
+  expect wrong_widths(tab, :lanceolate) == [60, 50, 35, shown.width]
+  expect standing(tab, :lanceolate) == "stretched into ovate"
+}
+
+test "a right answer outside the word clears the plain misuses, and one inside the near miss" {
+  tab = open_with(lanceolate_at([60, 50, 35]))
+  _ = try_between(tab, :lanceolate)
+  expect answer(tab, :ovate)
+  expect wrong_widths(tab, :lanceolate) == [35]
+  expect standing(tab, :lanceolate) == "stretched into ovate"
+
+  expect try_between(tab, :lanceolate).width == 29
+  expect answer(tab, :lanceolate)
+  expect wrong_widths(tab, :lanceolate).is_empty()
+  expect standing(tab, :lanceolate) == "agrees so far"
+}
+
+test "a near miss doesn't hide the blunt tip that she still calls acute" {
+  tab = open_with([140, 92].map(tip => Usage { term: :acute, sprig: Sprig { tip } }))
+  expect 100 <= try_between(tab, :acute).tip <= 140
+  expect not answer(tab, :acute)
+  expect standing(tab, :acute) == "stretched into obtuse"
+}
+
+test "a wide miss that's too near a border to be asked about outlasts a right answer inside" {
+  tab = open_with([50, 86].map(width => Usage { term: :elliptic, sprig: Sprig { width } }))
+  expect Term.elliptic.covers(try_between(tab, :elliptic))
+  expect answer(tab, :elliptic)
+  expect wrong_widths(tab, :elliptic) == [86]
+  expect standing(tab, :elliptic) == "stretched into orbicular"
+}
+
+test "a dealt round also works from her latest misuse that's clear of the borders" {
+  tab = open_with(lanceolate_at([60, 50, 35]), rounds_done: 8)
+  expect Term.ovate.covers(sprig_shown(tab))
+  expect not answer(tab, :lanceolate)
+  expect tab.attribute(css(".between figure:nth-child(1) .blade"), "d")
+    == leaf.outline_path(Sprig { width: 50, widest: 30 })
 }
