@@ -69,6 +69,16 @@ fn part_way(from: Int, to: Int, step: Step) -> Int {
 
 // Her latest wrong use of a term is the best guide to what she means by it now.
 pub fn gap_for(notebook: Notebook, term: Term) -> Gap? {
+  claim (result is none) == every it in notebook.usages { it.term != term or it.fits() }
+
+  // While she has misused the term well clear of a border, she's asked about a sprig that it
+  // doesn't cover, since only that can show whether she still does.
+  claim every it in notebook.usages {
+    if it.term == term and not it.fits() and is_clear(it.sprig, term.feature) {
+      result is some(gap) and gap.stray.term == term and not term.covers(gap.specimen.sprig)
+    }
+  }
+
   Gap(try notebook.usages.last_where(it => it.term == term and not it.fits()))
 }
 
@@ -78,6 +88,11 @@ pub fn Gap.close(self, edit notebook: Notebook) {
   claim not notebook.usages.has(@stray) or @stray.fits()
   claim every usage in old notebook.usages {
     if usage.fits() or usage.term != @stray.term { notebook.usages.has(usage) }
+  }
+
+  // A sprig that the term really covers can't show that she has stopped stretching it.
+  claim every usage in old notebook.usages {
+    if usage.is_wide_miss() and usage.term.covers(@specimen.sprig) { notebook.usages.has(usage) }
   }
 
   notebook.usages.retain(usage => usage.fits() or not @is_passed_by(usage))

@@ -1,7 +1,6 @@
 // Reads the notebook for what the learner takes each term to mean.
-import ./borders { margin }
-import ./glossary { Term, stated }
-import ./notebook { Notebook, Usage }
+import ./glossary { Term }
+import ./notebook { Notebook }
 import ./span { Span, span }
 import ./sprig { Dial }
 
@@ -19,16 +18,8 @@ pub type Finding =
   // She has used the other term for one of this term's sprigs.
   | overlooked(Term)
 
-// A usage that's outside its term by more than a slip of the hand or the eye.
-fn is_wide_miss(usage: Usage) -> Bool {
-  Dial.all.any(dial => {
-    setting = usage.sprig.at(dial)
-    (stated(usage.term, dial).nearest(setting) - setting).abs() > margin(dial)
-  })
-}
-
 fn has_plainly_used(notebook: Notebook, said: Term, truth: Term) -> Bool {
-  notebook.usages.any(it => it.term == said and it.truth() == truth and is_wide_miss(it))
+  notebook.usages.any(it => it.term == said and it.truth() == truth and it.is_wide_miss())
 }
 
 pub fn finding(notebook: Notebook, term: Term) -> Finding {
@@ -51,7 +42,7 @@ pub fn finding(notebook: Notebook, term: Term) -> Finding {
 
   if partner is some(other) { return :swapped(other) }
 
-  has_the_idea = notebook.usages.any(it => it.term == term and not is_wide_miss(it))
+  has_the_idea = notebook.usages.any(it => it.term == term and not it.is_wide_miss())
   if notebook.usages.last_where(it => it.term == term and not it.fits()) is some(stray) {
     return if has_the_idea { :stretched(stray.truth()) } else { :mistaken(stray.truth()) }
   }

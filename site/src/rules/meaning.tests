@@ -1,3 +1,4 @@
+import ./notebook { Usage }
 import ./sprig { Sprig }
 
 // A notebook of shapes, each given as the word she used, the width and the widest point.

@@ -1,8 +1,9 @@
 // The notebook is the evidence for what the learner thinks each term covers. It's all that's saved.
 import json { Json }
 
-import ./glossary { Term, term_of }
-import ./sprig { Sprig }
+import ./borders { margin }
+import ./glossary { Term, stated, term_of }
+import ./sprig { Dial, Sprig }
 
 // Only her latest uses of a term are kept, so that an old mistake doesn't follow her for ever.
 pub const usages_kept = 5
@@ -12,6 +13,19 @@ pub data Usage { term: Term, sprig: Sprig }
 Usage is Json
 
 pub fn Usage.fits(self) -> Bool { @term.covers(@sprig) }
+
+// Whether it's outside its term by more than a slip of the hand or the eye. Any other wrong use is
+// a near miss.
+pub fn Usage.is_wide_miss(self) -> Bool {
+  claim result != every dial: Dial {
+    stated(@term, dial).low - margin(dial) <= @sprig.at(dial) <= stated(@term, dial).high + margin(dial)
+  }
+
+  Dial.all.any(dial => {
+    setting = @sprig.at(dial)
+    (stated(@term, dial).nearest(setting) - setting).abs() > margin(dial)
+  })
+}
 
 // The word that the glossary would have used.
 pub fn Usage.truth(self) -> Term { term_of(@sprig, @term.feature) }

@@ -1,7 +1,8 @@
 import ./borders { example }
-import ./glossary { term_of }
+import ./glossary { stated, term_of }
 import ./notebook { Usage }
-import ./sprig { Sprig }
+import ./span { Span, span }
+import ./sprig { Dial, Sprig }
 
 fn after(rounds_done: Size, seed: u32, usages: List<Usage> = []) -> Round {
   var rng = random.new(seed)
@@ -70,4 +71,62 @@ test "a learner's swap is found, no other is invented, and it clears once she ha
 
   play(edit notebook, edit rng, 60, term => term)
   expect Term.all.all(term => finding(notebook, term) == :sound)
+}
+
+// Answers a round as someone whose `term` takes in everything from the glossary's example out to
+// `limit`. She shapes it anywhere in that stretch, and has every other word right.
+fn answer_stretching(edit round: Round, term: Term, limit: Sprig, edit rng: Rng) {
+  dials = term.feature.dials()
+  match edit round {
+    :shaping(it) => for described in it.description.terms() {
+      it.sprig = it.sprig.grafted(described.feature, example(described))
+      if described == term {
+        for dial in dials {
+          hers = stretch(term, limit, dial)
+          it.sprig = it.sprig.turned(dial, rng.between(hers.low, hers.high))
+        }
+      }
+    }
+    :naming(it) => {
+      for feature in Feature.all { it.choose(term_of(it.sprig(), feature)) }
+
+      if dials.all(dial => stretch(term, limit, dial).has(it.sprig().at(dial))) { it.choose(term) }
+    }
+  }
+}
+
+fn stretch(term: Term, limit: Sprig, dial: Dial) -> Span {
+  span(min(stated(term, dial).low, limit.at(dial)), max(stated(term, dial).high, limit.at(dial)))
+}
+
+fn rightly_names_outside(round: Round, term: Term) -> Bool {
+  round is :naming(it)
+    and it.answer.says(term_of(it.sprig(), term.feature))
+    and not term.covers(it.sprig())
+}
+
+test "a plain misuse goes only by a right answer outside the word, or by five newer uses" (
+  term: Term,
+  limit: Sprig,
+  seed: u32,
+) {
+  var notebook = Notebook {}, rng = random.new(seed)
+  for _ in 0..60 {
+    var round = next_round(notebook, edit rng)
+    answer_stretching(edit round, term, limit, edit rng)
+    before = notebook.usages_of(term)
+    round.write_up(edit notebook)
+    notebook.rounds_done += 1
+
+    has_used_it = match round {
+      :shaping(it) => it.description.says(term)
+      :naming(it) => it.answer.says(term)
+    }
+
+    for at, usage in before {
+      if not usage.is_wide_miss() { continue }
+      newer = before.size - 1 - at + (if has_used_it { 1 } else { 0 })
+      expect notebook.usages.has(usage) or rightly_names_outside(round, term) or newer == 5
+    }
+  }
 }
