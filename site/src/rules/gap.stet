@@ -23,6 +23,11 @@ pub type Gap { pub readonly stray: Usage, pub readonly specimen: Specimen }
   }
 
 pub fn Gap.new(stray: Usage) -> Gap {
+  claim result.stray == stray
+  claim if is_clear(stray.sprig, stray.term.feature) and not stray.fits() {
+    not stray.term.covers(result.specimen.sprig)
+  }
+
   feature = stray.term.feature
   chosen = on_the_way(stray, step_to_try(stray))
 
@@ -37,11 +42,15 @@ pub fn Gap.new(stray: Usage) -> Gap {
 // ground to use. Then it's the first clear step on the glossary's side.
 fn step_to_try(stray: Usage) -> Step {
   claim is_clear(on_the_way(stray, result), stray.term.feature)
+  claim if is_clear(stray.sprig, stray.term.feature) and not stray.fits() {
+    not stray.term.covers(on_the_way(stray, result))
+  }
 
   feature = stray.term.feature
-  clear = List
-    .filled_by(last_step, step => Step(step))
-    .filter(step => is_clear(on_the_way(stray, step), feature))
+  steps = List.filled_by(last_step, step => Step(step))
+  clear = steps.filter(step => is_clear(on_the_way(stray, step), feature))
+  prove steps[0] == 0 and on_the_way(stray, steps[0]) == stray.sprig
+  prove if is_clear(stray.sprig, feature) { clear.first() == 0 }
   first = clear.first() else return last_step
   ground = term_of(on_the_way(stray, first), feature)
   disputed = clear.filter(step => ground != stray.term and ground.covers(on_the_way(stray, step)))
@@ -54,6 +63,7 @@ fn on_the_way(stray: Usage, step: Step) -> Sprig {
     is_between(result.at(dial), stray.sprig.at(dial), example(stray.term).at(dial))
   }
 
+  claim if step == 0 { result == stray.sprig }
   claim if step == last_step { result == example(stray.term) }
 
   goal = example(stray.term)
@@ -67,7 +77,8 @@ fn part_way(from: Int, to: Int, step: Step) -> Int {
   to + (from - to) * (last_step - step) / last_step
 }
 
-// Her latest wrong use of a term is the best guide to what she means by it now.
+// Her latest wrong use of a term is the best guide to what she means by it now. One that's clear of
+// the borders comes first, since there's sure to be disputed ground to ask about.
 pub fn gap_for(notebook: Notebook, term: Term) -> Gap? {
   claim (result is none) == every it in notebook.usages { it.term != term or it.fits() }
 
@@ -79,13 +90,17 @@ pub fn gap_for(notebook: Notebook, term: Term) -> Gap? {
     }
   }
 
-  Gap(try notebook.usages.last_where(it => it.term == term and not it.fits()))
+  strays = notebook.usages.filter(it => it.term == term and not it.fits())
+  Gap(strays.last_where(it => is_clear(it.sprig, term.feature)) else try strays.last())
 }
 
 // Once she names the specimen rightly, her meaning no longer reaches that far. So this takes out
-// her wrong uses of the term that lie at or beyond it.
+// her wrong uses of the term that lie at or beyond it. If the term covers the specimen, she may
+// have named it by her old meaning, so then only the near misses among them go.
 pub fn Gap.close(self, edit notebook: Notebook) {
-  claim not notebook.usages.has(@stray) or @stray.fits()
+  claim not notebook.usages.has(@stray)
+    or @stray.fits()
+    or (@stray.is_wide_miss() and @stray.term.covers(@specimen.sprig))
   claim every usage in old notebook.usages {
     if usage.fits() or usage.term != @stray.term { notebook.usages.has(usage) }
   }
@@ -95,7 +110,10 @@ pub fn Gap.close(self, edit notebook: Notebook) {
     if usage.is_wide_miss() and usage.term.covers(@specimen.sprig) { notebook.usages.has(usage) }
   }
 
-  notebook.usages.retain(usage => usage.fits() or not @is_passed_by(usage))
+  is_inside = @stray.term.covers(@specimen.sprig)
+  notebook.usages.retain(usage => {
+    usage.fits() or (is_inside and usage.is_wide_miss()) or not @is_passed_by(usage)
+  })
 }
 
 fn Gap.is_passed_by(self, usage: Usage) -> Bool {

@@ -39,6 +39,24 @@ test "closing a gap takes out the strays beyond its specimen, and keeps the near
   expect notebook.usages == kept
 }
 
+test "a sprig inside the term takes out the near misses beyond it, and nothing wider" {
+  // The first is too broad by 5, and the second is a near miss on the far side of the term.
+  kept = [lanceolate(38, 39), lanceolate(11, 27)]
+  var notebook = Notebook { usages: kept + [lanceolate(37, 27), lanceolate(35, 27)] }
+  gap = gap_for(notebook, :lanceolate) else panic("there's a stray")
+  expect Term.lanceolate.covers(gap.specimen.sprig)
+  gap.close(edit notebook)
+  expect notebook.usages == kept
+}
+
+test "a gap is from the latest wrong use that's clear of the borders, or else from the latest" {
+  (broad, narrow) = (lanceolate(60, 30), lanceolate(6, 30))
+  near = [lanceolate(35, 30), lanceolate(11, 30), lanceolate(20, 30)]
+  expect gap_for(Notebook { usages: [broad, narrow] + near }, :lanceolate)?.stray == narrow
+  expect gap_for(Notebook { usages: [narrow, broad] + near }, :lanceolate)?.stray == broad
+  expect gap_for(Notebook { usages: near }, :lanceolate)?.stray == lanceolate(11, 30)
+}
+
 test "a term with no wrong use has no gap" {
   expect gap_for(Notebook { usages: [lanceolate(20, 30)] }, :lanceolate) is none
 }

@@ -18,7 +18,9 @@ pub fn Usage.fits(self) -> Bool { @term.covers(@sprig) }
 // a near miss.
 pub fn Usage.is_wide_miss(self) -> Bool {
   claim result != every dial: Dial {
-    stated(@term, dial).low - margin(dial) <= @sprig.at(dial) <= stated(@term, dial).high + margin(dial)
+    stated(@term, dial).low - margin(dial)
+      <= @sprig.at(dial)
+      <= stated(@term, dial).high + margin(dial)
   }
 
   Dial.all.any(dial => {
