@@ -2,6 +2,7 @@
 import json
 import test_tabs { BrowserTab, css, open_blank_tab }
 
+import ./drawing/curve { point }
 import ./rules/notebook { Notebook, Usage }
 import ./rules/sprig { Sprig }
 
@@ -40,4 +41,24 @@ pub fn open_with(usages: [Usage], rounds_done: Size = 6) -> BrowserTab {
   tab.store(:local, "notebook", json.encode(Notebook { usages, rounds_done }))
   tab.visit("/")
   tab
+}
+
+// How wide a tip looks, in degrees: the angle from it to the two points of the outline that lie a
+// sixth of the close-up's width away. The path runs up the leaf's right side and down its left.
+pub fn tip_span(outline_path: Str, close_up_width: F64) -> F64 {
+  pairs = outline_path[1..outline_path.size - 1].words().list()
+  left_side = pairs[pairs.size / 2..].map(pair => {
+    [x, y] = pair.split(',').list().filter_map(it => it.to_float()) else panic("{pair} isn't a point")
+    point(x, y)
+  })
+
+  (tip, reach) = (left_side[0], close_up_width / 6.0)
+  next = left_side.find_where(it => it.distance_to(tip) >= reach) else panic("the leaf is too small")
+  var within = left_side[next - 1], beyond = left_side[next]
+  for _ in 0..20 {
+    middle = within.toward(beyond, 0.5)
+    if middle.distance_to(tip) < reach { within = middle } else { beyond = middle }
+  }
+
+  2.0 * (tip.x - beyond.x).atan2(beyond.y - tip.y).to_degrees()
 }

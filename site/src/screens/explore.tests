@@ -1,6 +1,7 @@
 import test_tabs { BrowserTab, css, open_tab }
 
 import ../drawing/leaf
+import ../helpers { tip_span }
 import ../rules/sprig { Dial }
 import ../wording
 
@@ -68,4 +69,19 @@ test "the lenses look at the tip and the widest point" {
 
   // The leaf is 300 long, so it's widest 69 from the midrib and 96 up.
   expect looks_at(tab, 1, drawn, 0.0, -300.0) and looks_at(tab, 2, drawn, 69.0, -96.0)
+}
+
+test "on a linear leaf, the close-up shows an obtuse tip as obtuse and an acute one as acute" {
+  (tip, least, most) =
+    each((114, 90.0, 164.0), (140, 90.0, 164.0), (61, 45.0, 89.0), (73, 45.0, 89.0))
+  tab = open_explore()
+  tab.type("Leaf width", "6")
+  tab.type("Widest point", "50")
+  tab.type("Edge cuts", "0")
+  tab.type("Tip", "{tip}")
+
+  view_box = tab.attribute(css(".lenses > :first-child svg"), "viewBox") else panic("no close-up")
+  width = view_box.words().list()[2].to_float() else panic("the close-up has no width")
+  outline = tab.attribute(css(".lenses > :first-child .blade"), "d") else panic("no outline")
+  expect least <= tip_span(outline, width) <= most
 }
