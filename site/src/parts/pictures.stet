@@ -1,6 +1,7 @@
 // The pictures of leaves and sprigs. Their colours are in pictures.css.
 import ../drawing/blade
 import ../drawing/leaf
+import ../drawing/lens
 import ../drawing/stem
 import ../rules/sprig { Feature, Sprig }
 
@@ -66,18 +67,14 @@ view Lens(sprig: Sprig, x: F64, y: F64, radius: F64) {
   </svg>
 }
 
-// A narrower leaf has smaller details, so it's magnified more.
-fn lens_radius(sprig: Sprig) -> F64 { 14.0 + 0.62 * F64(sprig.width) }
-
 pub view TipLens(sprig: Sprig) {
-  radius = lens_radius(sprig) * 1.45
+  radius = lens.tip_radius(sprig)
 
   <Lens sprig={sprig} x={0.0} y={radius * 0.55 - leaf.length} radius={radius}/>
 }
 
 pub view EdgeLens(sprig: Sprig) {
-  // Lobes are far apart, so the lens draws back to take in a few of them.
-  radius = lens_radius(sprig) * (1.0 + F64(sprig.depth) / 50.0)
+  radius = lens.edge_radius(sprig)
   widest = blade.widest_point(sprig) * leaf.length
 
   <Lens sprig={sprig} x={widest.x - radius * 0.35} y={-widest.y} radius={radius}/>
