@@ -48,12 +48,14 @@ pub fn open_with(usages: [Usage], rounds_done: Size = 6) -> BrowserTab {
 pub fn tip_span(outline_path: Str, close_up_width: F64) -> F64 {
   pairs = outline_path[1..outline_path.size - 1].words().list()
   left_side = pairs[pairs.size / 2..].map(pair => {
-    [x, y] = pair.split(',').list().filter_map(it => it.to_float()) else panic("{pair} isn't a point")
+    [x, y] =
+      pair.split(',').list().filter_map(it => it.to_float()) else panic("{pair} isn't a point")
     point(x, y)
   })
 
   (tip, reach) = (left_side[0], close_up_width / 6.0)
-  next = left_side.find_where(it => it.distance_to(tip) >= reach) else panic("the leaf is too small")
+  next =
+    left_side.find_where(it => it.distance_to(tip) >= reach) else panic("the leaf is too small")
   var within = left_side[next - 1], beyond = left_side[next]
   for _ in 0..20 {
     middle = within.toward(beyond, 0.5)

@@ -93,6 +93,7 @@ pub fn midrib_path(sprig: Sprig) -> Text {
   path([foot, tip * 0.97, foot.mirrored()]) + "Z"
 }
 
+// A close-up may be only ten units across, so tenths would show as steps.
 fn path(points: [Point]) -> Text {
-  "M" + points.map(it => "{(it.x * length).to_fixed(1)},{(-it.y * length).to_fixed(1)}").join(" ")
+  "M" + points.map(it => "{(it.x * length).to_fixed(2)},{(-it.y * length).to_fixed(2)}").join(" ")
 }

@@ -6,7 +6,6 @@ import ../rules/borders { heartland }
 import ../rules/glossary { Term, stated, term_of }
 import ../rules/plants { Plant }
 import ../rules/specimen { Specimen }
-import ./leaf
 
 fn seen_angle(sprig: Sprig) -> F64 { tip_span(leaf.outline_path(sprig), 2.0 * tip_radius(sprig)) }
 
