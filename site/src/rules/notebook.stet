@@ -40,16 +40,55 @@ pub data Notebook {
 
 Notebook is Json
 
-pub fn Notebook.usages_of(self, term: Term) -> List<Usage> { @usages.filter(it => it.term == term) }
+pub fn Notebook.usages_of(self, term: Term) -> List<Usage> {
+  claim every usage: Usage {
+    result.has(usage) == (usage.term == term and @usages.has(usage))
+  }
+
+  @usages.filter(it => it.term == term)
+}
 
 pub fn Notebook.record(edit self, usage: Usage) {
-  if @usages_of(usage.term).size >= usages_kept {
-    oldest = @usages.find_where(it => it.term == usage.term) else panic("a usage went missing")
-    @usages.remove(oldest)
+  claim never panics
+
+  // The word keeps its latest five uses, in order, and every other word keeps all of its own.
+  claim @usages_of(usage.term) == latest_five(old @usages_of(usage.term) + [usage])
+  claim every other: Term {
+    other == usage.term or @usages_of(other) == old @usages_of(other)
+  }
+
+  claim @rounds_done == old @rounds_done
+
+  while @usages_of(usage.term).size >= usages_kept {
+    invariant is_ending(@usages_of(usage.term), old @usages_of(usage.term))
+    invariant @usages_of(usage.term).size >= min(old @usages_of(usage.term).size, usages_kept - 1)
+    invariant every other: Term {
+      other == usage.term or @usages_of(other) == old @usages_of(other)
+    }
+
+    @forget_oldest(usage.term)
   }
 
   @usages.push(usage)
 }
+
+fn Notebook.forget_oldest(edit self, term: Term) {
+  require not @usages_of(term).is_empty()
+  claim never panics
+  claim @usages_of(term) == (old @usages_of(term))[1..]
+  claim every other: Term { other == term or @usages_of(other) == old @usages_of(other) }
+  claim @rounds_done == old @rounds_done
+
+  oldest = @usages.find_where(it => it.term == term) else panic("a usage went missing")
+  @usages.remove(oldest)
+}
+
+spec fn is_ending(part: [Usage], whole: [Usage]) -> Bool {
+  part.size <= whole.size and part == whole[whole.size - part.size..]
+}
+
+// The README's limit is written out here, so that a slip in `usages_kept` is caught.
+spec fn latest_five(usages: [Usage]) -> [Usage] { usages[max(usages.size - 5, 0)..] }
 
 test "a term's sixth use replaces its first, and leaves other terms alone" {
   var notebook = Notebook {}
@@ -59,4 +98,13 @@ test "a term's sixth use replaces its first, and leaves other terms alone" {
   }
 
   expect notebook.usages.map(it => it.sprig.width) == [9, 11, 12, 13, 14, 15]
+}
+
+test "a saved notebook with too many uses of a term is brought back to its latest five" {
+  var notebook = Notebook {
+    usages: List.filled_by(7, at => Usage { term: :ovate, sprig: Sprig { width: 10 + at } }),
+  }
+
+  notebook.record(Usage { term: :ovate, sprig: Sprig { width: 17 } })
+  expect notebook.usages.map(it => it.sprig.width) == [13, 14, 15, 16, 17]
 }
