@@ -2,7 +2,7 @@
 import ./glossary { Term }
 import ./notebook { Notebook }
 import ./span { Span, span }
-import ./sprig { Dial }
+import ./sprig { Dial, Feature, Sprig }
 
 // How her meaning of a term stands to the glossary's. Where there's trouble, the case holds the
 // other term that's involved.
@@ -19,6 +19,8 @@ pub type Finding =
   | overlooked(Term)
 
 fn has_plainly_used(notebook: Notebook, said: Term, truth: Term) -> Bool {
+  claim result == has_plainly_misused(notebook, said, truth)
+
   notebook.usages.any(it => it.term == said and it.truth() == truth and it.is_wide_miss())
 }
 
@@ -35,6 +37,23 @@ pub fn finding(notebook: Notebook, term: Term) -> Finding {
   claim if result is :sound | :untried {
     every it in notebook.usages { it.term != term or it.fits() }
   }
+
+  // Every swap is reported as one, and it takes a plain misuse each way to make one.
+  spec is_swapped = any other: Term { are_swapped(notebook, term, other) }
+  claim (result is :swapped(_)) == is_swapped
+  claim if result is :swapped(other) { are_swapped(notebook, term, other) }
+
+  // Any other wrong use is a stretch if one of her uses was right or nearly so, and else a mistake.
+  spec is_misused = any it in notebook.usages { it.term == term and not term.covers(it.sprig) }
+  spec has_come_near = any it in notebook.usages { it.term == term and not it.is_wide_miss() }
+  claim (result is :stretched(_)) == (not is_swapped and is_misused and has_come_near)
+  claim (result is :mistaken(_)) == (not is_swapped and is_misused and not has_come_near)
+
+  // A term that she has never misused is sound once she has used it, unless she has plainly given
+  // one of its sprigs another name.
+  spec is_overlooked = any other: Term { has_plainly_misused(notebook, other, term) }
+  claim (result is :overlooked(_)) == (not is_misused and is_overlooked)
+  claim (result is :sound) == (not is_misused and not is_overlooked and has_come_near)
 
   partner = Term.all.first_where(other => {
     has_plainly_used(notebook, term, other) and has_plainly_used(notebook, other, term)
@@ -57,8 +76,35 @@ pub fn finding(notebook: Notebook, term: Term) -> Finding {
 // She has used the term `said` for a sprig that it doesn't cover, and that `truth` does.
 spec fn has_used(notebook: Notebook, said: Term, truth: Term) -> Bool {
   any it in notebook.usages {
-    it.term == said and not said.covers(it.sprig) and truth.covers(it.sprig)
+    it.term == said and not said.covers(it.sprig) and is_named(it.sprig, truth, said.feature)
   }
+}
+
+// The same, by more than the margins.
+spec fn has_plainly_misused(notebook: Notebook, said: Term, truth: Term) -> Bool {
+  any it in notebook.usages {
+    it.term == said and it.is_wide_miss() and is_named(it.sprig, truth, said.feature)
+  }
+}
+
+spec fn is_named(sprig: Sprig, term: Term, feature: Feature) -> Bool {
+  term.feature == feature and term.covers(sprig)
+}
+
+spec fn are_swapped(notebook: Notebook, one: Term, other: Term) -> Bool {
+  has_plainly_misused(notebook, one, other) and has_plainly_misused(notebook, other, one)
+}
+
+// Someone whose every answer was right is accused of nothing.
+pub proof fn right_answers_are_never_faulted(notebook: Notebook, term: Term) {
+  require every it in notebook.usages { it.term.covers(it.sprig) }
+  claim finding(notebook, term) is :sound | :untried
+}
+
+// A swap is never held against just one of its two words.
+pub proof fn a_swap_has_two_sides(notebook: Notebook, term: Term, other: Term) {
+  require finding(notebook, term) == :swapped(other)
+  claim other != term and finding(notebook, other) is :swapped(_)
 }
 
 // The term to look at first: a swap if there is one, and otherwise whatever comes nearest to that.
@@ -77,6 +123,13 @@ table rank(found: Finding) -> Int {
 
 // The stretch of a dial over which she has used a term, or none if she hasn't used it.
 pub fn extent(notebook: Notebook, term: Term, dial: Dial) -> Span? {
+  claim (result is none) == every it in notebook.usages { it.term != term }
+  claim if result is some(ground) {
+    (every it in notebook.usages { it.term != term or ground.has(it.sprig.at(dial)) })
+      and (any it in notebook.usages { it.term == term and it.sprig.at(dial) == ground.low })
+      and (any it in notebook.usages { it.term == term and it.sprig.at(dial) == ground.high })
+  }
+
   settings = notebook.usages_of(term).map(it => it.sprig.at(dial))
   span(try settings.min(), try settings.max())
 }

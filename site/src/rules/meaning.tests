@@ -36,6 +36,25 @@ test "near misses on both sides of a border are two stretches, and not a swap" {
   expect finding(notebook, :ovate) == :stretched(:lanceolate)
 }
 
+test "a swap needs a use that's past the margin each way" {
+  // Lanceolate ends at a width of 33 and ovate begins at 34, and the margin is 4.
+  expect finding(shapes([(:lanceolate, 38, 30), (:ovate, 29, 30)]), :ovate) == :swapped(:lanceolate)
+  expect finding(shapes([(:lanceolate, 37, 30), (:ovate, 29, 30)]), :ovate)
+    == :mistaken(:lanceolate)
+  expect finding(shapes([(:lanceolate, 38, 30), (:ovate, 30, 30)]), :ovate)
+    == :stretched(:lanceolate)
+}
+
+test "a swap isn't hidden by right uses, or by a later mistake of another kind" {
+  notebook = shapes([(:ovate, 60, 70), (:obovate, 60, 30), (:ovate, 60, 30), (:ovate, 20, 30)])
+  expect finding(notebook, :ovate) == :swapped(:obovate)
+}
+
+test "a stretch is reported into the term of her latest wrong use" {
+  notebook = shapes([(:lanceolate, 55, 30), (:lanceolate, 6, 30), (:lanceolate, 20, 30)])
+  expect finding(notebook, :lanceolate) == :stretched(:linear)
+}
+
 test "her meaning runs from her lowest use of a term to her highest" {
   notebook = shapes([(:lanceolate, 55, 30), (:ovate, 90, 30), (:lanceolate, 20, 35)])
   expect extent(notebook, :lanceolate, :width) == span(20, 55)

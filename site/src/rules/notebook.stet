@@ -30,7 +30,13 @@ pub fn Usage.is_wide_miss(self) -> Bool {
 }
 
 // The word that the glossary would have used.
-pub fn Usage.truth(self) -> Term { term_of(@sprig, @term.feature) }
+pub fn Usage.truth(self) -> Term {
+  claim every term: Term {
+    (term == result) == (term.feature == @term.feature and term.covers(@sprig))
+  }
+
+  term_of(@sprig, @term.feature)
+}
 
 pub data Notebook {
   // From the oldest to the newest.
