@@ -110,16 +110,37 @@ pub fn Gap.close(self, edit notebook: Notebook) {
     if usage.is_wide_miss() and usage.term.covers(@specimen.sprig) { notebook.usages.has(usage) }
   }
 
+  // Nor can it speak for a use that's nearer to the term than it is, on any dial.
+  claim every usage in old notebook.usages {
+    if any dial: Dial {
+      distance_outside(usage.term, usage.sprig, dial)
+        < distance_outside(usage.term, @specimen.sprig, dial)
+    } {
+      notebook.usages.has(usage)
+    }
+  }
+
   is_inside = @stray.term.covers(@specimen.sprig)
   notebook.usages.retain(usage => {
     usage.fits() or (is_inside and usage.is_wide_miss()) or not @is_passed_by(usage)
   })
 }
 
+// Whether a use lies at or beyond the specimen. On a dial where the use is within the term's range,
+// the specimen has to be too, or it could be told apart by something that the use doesn't share.
 fn Gap.is_passed_by(self, usage: Usage) -> Bool {
   usage.term == @stray.term and usage.truth() == @stray.truth() and Dial.all.all(dial => {
-    setting = usage.sprig.at(dial)
-    stated(usage.term, dial).has(setting)
-      or is_between(@specimen.sprig.at(dial), setting, example(usage.term).at(dial))
+    (range, hers, shown) =
+      (stated(usage.term, dial), usage.sprig.at(dial), @specimen.sprig.at(dial))
+    if range.has(hers) {
+      range.has(shown)
+    } else {
+      is_between(shown, hers, example(usage.term).at(dial))
+    }
   })
+}
+
+// How far a sprig is outside a term's range on one dial, or 0 if it's within it.
+spec fn distance_outside(term: Term, sprig: Sprig, dial: Dial) -> Int {
+  max(0, max(stated(term, dial).low - sprig.at(dial), sprig.at(dial) - stated(term, dial).high))
 }

@@ -39,6 +39,15 @@ test "closing a gap takes out the strays beyond its specimen, and keeps the near
   expect notebook.usages == kept
 }
 
+test "naming a broad leaf rightly doesn't clear a narrow one that's nearer to the word" {
+  // Both are elliptic, but the narrow one misses lanceolate only by its widest point.
+  var notebook = Notebook { usages: [lanceolate(20, 50), lanceolate(70, 50)] }
+  gap = gap_for(notebook, :lanceolate) else panic("there's a stray")
+  expect gap.specimen.sprig.width > 60
+  gap.close(edit notebook)
+  expect notebook.usages == [lanceolate(20, 50)]
+}
+
 test "a sprig inside the term takes out the near misses beyond it, and nothing wider" {
   // The first is too broad by 5, and the second is a near miss on the far side of the term.
   kept = [lanceolate(38, 39), lanceolate(11, 27)]
