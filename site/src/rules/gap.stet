@@ -21,6 +21,8 @@ pub type Gap { pub readonly stray: Usage, pub readonly specimen: Specimen }
     dial.feature != @stray.term.feature
       or is_between(@specimen.sprig.at(dial), @stray.sprig.at(dial), example(@stray.term).at(dial))
   }
+  // If hers is clear of the borders, the glossary has the same word for both.
+  claim if is_clear(@stray.sprig, @stray.term.feature) { @stray.truth().covers(@specimen.sprig) }
 
 pub fn Gap.new(stray: Usage) -> Gap {
   claim result.stray == stray
@@ -44,6 +46,10 @@ fn step_to_try(stray: Usage) -> Step {
   claim is_clear(on_the_way(stray, result), stray.term.feature)
   claim if is_clear(stray.sprig, stray.term.feature) and not stray.fits() {
     not stray.term.covers(on_the_way(stray, result))
+  }
+
+  claim if is_clear(stray.sprig, stray.term.feature) {
+    stray.truth().covers(on_the_way(stray, result))
   }
 
   feature = stray.term.feature
@@ -86,18 +92,37 @@ pub fn gap_for(notebook: Notebook, term: Term) -> Gap? {
   // doesn't cover, since only that can show whether she still does.
   claim every it in notebook.usages {
     if it.term == term and not it.fits() and is_clear(it.sprig, term.feature) {
-      result is some(gap) and gap.stray.term == term and not term.covers(gap.specimen.sprig)
+      result is some(gap)
+        and gap.stray.term == term
+        and not term.covers(gap.specimen.sprig)
+        and is_clear(gap.stray.sprig, term.feature)
     }
   }
 
-  strays = notebook.usages.filter(it => it.term == term and not it.fits())
-  Gap(strays.last_where(it => is_clear(it.sprig, term.feature)) else try strays.last())
+  // The gap is from a wrong use of hers. It passes over a later one only to keep clear of the
+  // borders.
+  spec usages = notebook.usages
+  claim if result is some(gap) {
+    gap.stray.misuses(term) and any at in 0..usages.size {
+      usages[at] == gap.stray and every later in at + 1..usages.size {
+        if usages[later].misuses(term) {
+          is_clear(gap.stray.sprig, term.feature)
+            and not is_clear(usages[later].sprig, term.feature)
+        }
+      }
+    }
+  }
+
+  clear = notebook.usages.last_where(it => it.misuses(term) and is_clear(it.sprig, term.feature))
+  Gap(clear else try notebook.usages.last_where(it => it.misuses(term)))
 }
 
 // Once she names the specimen rightly, her meaning no longer reaches that far. So this takes out
 // her wrong uses of the term that lie at or beyond it. If the term covers the specimen, she may
 // have named it by her old meaning, so then only the near misses among them go.
 pub fn Gap.close(self, edit notebook: Notebook) {
+  claim notebook.usages == old notebook.usages.filter(usage => not @settles(usage))
+  claim notebook.rounds_done == old notebook.rounds_done
   claim not notebook.usages.has(@stray)
     or @stray.fits()
     or (@stray.is_wide_miss() and @stray.term.covers(@specimen.sprig))
@@ -120,6 +145,11 @@ pub fn Gap.close(self, edit notebook: Notebook) {
     }
   }
 
+  // Nor for a use on another word's ground, which is a different confusion.
+  claim every usage in old notebook.usages {
+    if not @stray.truth().covers(usage.sprig) { notebook.usages.has(usage) }
+  }
+
   is_inside = @stray.term.covers(@specimen.sprig)
   notebook.usages.retain(usage => {
     usage.fits() or (is_inside and usage.is_wide_miss()) or not @is_passed_by(usage)
@@ -138,6 +168,26 @@ fn Gap.is_passed_by(self, usage: Usage) -> Bool {
       is_between(shown, hers, example(usage.term).at(dial))
     }
   })
+}
+
+// The README's rule for which uses a right answer clears.
+pub spec fn Gap.settles(self, usage: Usage) -> Bool {
+  (term, shown) = (@stray.term, @specimen.sprig)
+  is_at_or_beyond = every dial: Dial {
+    if usage.sprig.at(dial) > stated(term, dial).high {
+      example(term).at(dial) <= shown.at(dial) <= usage.sprig.at(dial)
+    } else if usage.sprig.at(dial) < stated(term, dial).low {
+      usage.sprig.at(dial) <= shown.at(dial) <= example(term).at(dial)
+    } else {
+      stated(term, dial).has(shown.at(dial))
+    }
+  }
+
+  usage.term == term
+    and not term.covers(usage.sprig)
+    and @stray.truth().covers(usage.sprig)
+    and is_at_or_beyond
+    and not (term.covers(shown) and usage.is_wide_miss())
 }
 
 // How far a sprig is outside a term's range on one dial, or 0 if it's within it.

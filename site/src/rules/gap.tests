@@ -48,6 +48,16 @@ test "naming a broad leaf rightly doesn't clear a narrow one that's nearer to th
   expect notebook.usages == [lanceolate(20, 50)]
 }
 
+test "a stray at the border of far ground is tried on the ground between, and cleared by that" {
+  // No oblanceolate sprig that's clear of the borders lies between hers and the glossary's.
+  nearer = lanceolate(23, 43)
+  var notebook = Notebook { usages: [nearer, lanceolate(23, 62)] }
+  gap = gap_for(notebook, :lanceolate) else panic("there's a stray")
+  expect term_of(gap.specimen.sprig, :shape) == :elliptic
+  gap.close(edit notebook)
+  expect notebook.usages == [nearer]
+}
+
 test "a sprig inside the term takes out the near misses beyond it, and nothing wider" {
   // The first is too broad by 5, and the second is a near miss on the far side of the term.
   kept = [lanceolate(38, 39), lanceolate(11, 27)]

@@ -14,6 +14,8 @@ Usage is Json
 
 pub fn Usage.fits(self) -> Bool { @term.covers(@sprig) }
 
+pub fn Usage.misuses(self, term: Term) -> Bool { @term == term and not @fits() }
+
 // Whether it's outside its term by more than a slip of the hand or the eye. Any other wrong use is
 // a near miss.
 pub fn Usage.is_wide_miss(self) -> Bool {
