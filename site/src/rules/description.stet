@@ -45,7 +45,12 @@ pub fn Description.term_for(self, feature: Feature) -> Term? {
 
 pub fn Description.says(self, term: Term) -> Bool { @term_for(term.feature) == term }
 
-pub fn Description.terms(self) -> List<Term> { Term.all.filter(term => @says(term)) }
+pub fn Description.terms(self) -> List<Term> {
+  claim every term: Term { result.has(term) == @says(term) }
+  claim result.all_distinct(term => term)
+
+  Term.all.filter(term => @says(term))
+}
 
 pub data Mark { key term: Term, is_right: Bool }
 

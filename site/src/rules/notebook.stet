@@ -91,12 +91,22 @@ fn Notebook.forget_oldest(edit self, term: Term) {
   @usages.remove(oldest)
 }
 
+// Taking uses out of the whole notebook does to each word what it would do to that word's own.
+pub proof fn filters_word_by_word(usages: [Usage], term: Term, is_kept: fn(Usage) -> Bool) {
+  claim usages.filter(is_kept).filter(it => it.term == term)
+    == usages.filter(it => it.term == term).filter(is_kept)
+
+  if usages.size > 0 {
+    filters_word_by_word(usages[..usages.size - 1], term, is_kept)
+  }
+}
+
 spec fn is_ending(part: [Usage], whole: [Usage]) -> Bool {
   part.size <= whole.size and part == whole[whole.size - part.size..]
 }
 
 // The README's limit is written out here, so that a slip in `usages_kept` is caught.
-spec fn latest_five(usages: [Usage]) -> [Usage] { usages[max(usages.size - 5, 0)..] }
+pub spec fn latest_five(usages: [Usage]) -> [Usage] { usages[max(usages.size - 5, 0)..] }
 
 test "a term's sixth use replaces its first, and leaves other terms alone" {
   var notebook = Notebook {}

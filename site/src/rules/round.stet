@@ -1,8 +1,11 @@
 // The two kinds of round, and what each one shows about the learner.
 import ./description { Description }
+import ./gap { Gap }
+import ./glossary { Term, term_of }
 import ./naming { Naming }
-import ./notebook { Notebook, Usage }
+import ./notebook { Notebook, Usage, filters_word_by_word, latest_five }
 import ./shaping { Shaping }
+import ./sprig { Sprig }
 
 pub type Round = shaping(Shaping) | naming(Naming)
 
@@ -21,11 +24,32 @@ spec fn marked(round: Round) -> Description {
   }
 }
 
+// Whether she gave this word: by shaping its feature to fit it, or by choosing it as a name.
+spec fn gave(round: Round, term: Term) -> Bool {
+  match round {
+    :shaping(it) => it.description.says(term) and it.has_shaped(term.feature)
+    :naming(it) => it.answer.says(term)
+  }
+}
+
+// The sprig that's on the sheet when she answers.
+spec fn drawn(round: Round) -> Sprig {
+  match round {
+    :shaping(it) => it.sprig
+    :naming(it) => it.sprig()
+  }
+}
+
 // The evidence in her answer. A feature that she never touched is marked, but it isn't evidence,
 // since its shape was the page's choice.
 fn Round.usages(self) -> List<Usage> {
   // A feature that the round leaves out never counts for or against her in the notebook.
   claim every usage in result { marked(self).says(usage.term) }
+
+  // Each word that she gave is there once, with the sprig that was drawn.
+  claim every term: Term { gave(self, term) == result.any(usage => usage.term == term) }
+  claim every usage in result { usage.sprig == drawn(self) }
+  claim result.all_distinct(usage => usage.term)
 
   match self {
     :shaping(round) => round.description.terms()
@@ -35,11 +59,109 @@ fn Round.usages(self) -> List<Usage> {
   }
 }
 
-pub fn Round.write_up(self, edit notebook: Notebook) {
-  for usage in @usages() { notebook.record(usage) }
+// A word's uses once the round's answer has been noted, and before any are cleared.
+spec fn noted(round: Round, before: Notebook, term: Term) -> [Usage] {
+  uses = before.usages_of(term)
+  if gave(round, term) { latest_five(uses + [Usage { term, sprig: drawn(round) }]) } else { uses }
+}
 
-  if self is :naming(round) and round.subject is :gap(gap) and round.answer.accepts(round.sprig()) {
-    gap.close(edit notebook)
+// The gap that the round is about, if she has named its sprig rightly.
+spec fn rightly_named_gap(round: Round) -> Gap? {
+  :naming(it) = round else return none
+  :gap(gap) = it.subject else return none
+  is_right = any name: Term {
+    gave(round, name) and name.feature == gap.stray.term.feature and name.covers(gap.specimen.sprig)
+  }
+
+  if is_right { gap } else { none }
+}
+
+spec fn rightly_names_outside(round: Round, term: Term) -> Bool {
+  name = term_of(drawn(round), term.feature)
+  round is :naming(_) and gave(round, name) and name != term
+}
+
+pub fn Round.write_up(self, edit notebook: Notebook) {
+  // Her answer is noted, and only a right answer about a gap clears anything.
+  claim every term: Term {
+    notebook.usages_of(term) == match rightly_named_gap(self) {
+      some(gap) => noted(self, old notebook, term).filter(usage => not gap.settles(usage))
+      none => noted(self, old notebook, term)
+    }
+  }
+
+  claim notebook.rounds_done == old notebook.rounds_done
+
+  // No word that she gave goes missing, whatever is cleared.
+  claim every term: Term {
+    if gave(self, term) { notebook.usages.has(Usage { term, sprig: drawn(self) }) }
+  }
+
+  // A plain misuse goes only by five newer uses, or by a right answer outside the word.
+  claim every term: Term {
+    uses = (old notebook).usages_of(term)
+    every at in 0..uses.size {
+      if uses[at].is_wide_miss() and not notebook.usages.has(uses[at]) {
+        (gave(self, term) and uses.size - at >= 5) or rightly_names_outside(self, term)
+      }
+    }
+  }
+
+  @note_answer(edit notebook)
+  spec written = notebook
+  prove every term: Term {
+    if gave(self, term) { written.usages.has(Usage { term, sprig: drawn(self) }) }
+  } by {
+    prove if gave(self, term) {
+      written.usages_of(term).last() == Usage { term, sprig: drawn(self) }
+    }
+  }
+
+  prove every term: Term {
+    uses = (old notebook).usages_of(term)
+    every at in 0..uses.size {
+      (gave(self, term) and uses.size - at >= 5) or written.usages_of(term).has(uses[at])
+    }
+  }
+
+  if self is :naming(round) and round.subject is :gap(gap) {
+    if round.answer.says(term_of(round.sprig(), gap.stray.term.feature)) {
+      prove rightly_named_gap(self) == gap
+      prove every term: Term {
+        if gave(self, term) { not gap.settles(Usage { term, sprig: drawn(self) }) }
+      }
+
+      prove if not gap.stray.term.covers(gap.specimen.sprig) {
+        rightly_names_outside(self, gap.stray.term)
+      }
+
+      gap.close(edit notebook)
+      prove every term: Term {
+        notebook.usages_of(term) == written.usages_of(term).filter(usage => not gap.settles(usage))
+      } by {
+        filters_word_by_word(written.usages, term, usage => not gap.settles(usage))
+      }
+    }
+  }
+}
+
+fn Round.note_answer(self, edit notebook: Notebook) {
+  claim every term: Term { notebook.usages_of(term) == noted(self, old notebook, term) }
+  claim notebook.rounds_done == old notebook.rounds_done
+
+  usages = @usages()
+  for at, usage in usages {
+    invariant notebook.rounds_done == old notebook.rounds_done
+    invariant every term: Term {
+      notebook.usages_of(term)
+        == if usages[..at].any(it => it.term == term) {
+          noted(self, old notebook, term)
+        } else {
+          (old notebook).usages_of(term)
+        }
+    }
+
+    notebook.record(usage)
   }
 }
 
@@ -47,4 +169,11 @@ test "only a feature that's both described and shaped is evidence" {
   var round = Shaping(:jarrah, [:shape, :tip], 0)
   round.sprig = round.sprig.turned(:tip, 200).turned(:depth, 30)
   expect Round.shaping(round).usages() == [Usage { term: :acuminate, sprig: round.sprig }]
+}
+
+test "a round about a gap that she hasn't answered clears nothing" {
+  stray = Usage { term: :lanceolate, sprig: Sprig { width: 62, widest: 27 } }
+  var notebook = Notebook { usages: [stray] }
+  Round.naming(Naming.of_gap(Gap(stray))).write_up(edit notebook)
+  expect notebook.usages == [stray]
 }
