@@ -19,6 +19,12 @@ pub fn Description.empty() -> Description { Description {} }
 
 // If two terms are about the same feature, the later one is kept.
 pub fn Description.of(terms: [Term]) -> Description {
+  claim every term: Term {
+    if result.says(term) { terms.has(term) }
+  }
+
+  claim every term in terms { result.term_for(term.feature) is not none }
+
   var description = Description {}
   for term in terms { description.say(term) }
 
@@ -26,6 +32,10 @@ pub fn Description.of(terms: [Term]) -> Description {
 }
 
 pub fn Description.say(edit self, term: Term) {
+  claim every feature: Feature {
+    @term_for(feature) == if feature == term.feature { term } else { old @term_for(feature) }
+  }
+
   match term.feature {
     :shape => @shape = term
     :edge => @edge = term

@@ -18,8 +18,12 @@ pub type Naming {
   claim every term: Term {
     if @answer.says(term) { @features.has(term.feature) }
   }
+  // A round about a gap asks about the feature that's in doubt, so it can always be settled.
+  claim if @subject is :gap(gap) { @features == [gap.stray.term.feature] }
 
 pub fn Naming.of_plant(plant: Plant, specimen: Specimen, features: [Feature]) -> Naming {
+  claim result.features == features and result.answer == Description.empty()
+
   Naming { subject: :plant(plant, specimen), features, answer: Description.empty() }
 }
 
@@ -30,6 +34,7 @@ pub fn Naming.of_gap(gap: Gap) -> Naming {
 // The sprig that's drawn. Whatever the subject, it's never near a border.
 pub fn Naming.sprig(self) -> Sprig {
   claim every feature: Feature { is_clear(result, feature) }
+  claim if @subject is :gap(gap) { result == gap.specimen.sprig }
 
   match @subject {
     :plant(_, specimen) => specimen.sprig
@@ -38,6 +43,14 @@ pub fn Naming.sprig(self) -> Sprig {
 }
 
 pub fn Naming.choose(edit self, term: Term) {
+  // Her choice replaces her last one for that feature, and the question stays as it was.
+  claim every feature: Feature {
+    is_chosen = feature == term.feature and @features.has(feature)
+    @answer.term_for(feature) == if is_chosen { term } else { old @answer.term_for(feature) }
+  }
+
+  claim @subject == old @subject and @features == old @features
+
   if @features.has(term.feature) { @answer.say(term) }
 }
 

@@ -47,6 +47,10 @@ claim every term: Term {
 }
 
 pub fn Plant.description(self, features: [Feature]) -> Description {
+  claim every term: Term {
+    result.says(term) == (@shows(term) and features.has(term.feature))
+  }
+
   Description.of(features.map(feature => @term_for(feature)))
 }
 

@@ -18,6 +18,13 @@ pub type Shaping {
 
 // `variation` chooses among the sprigs that the round could start from.
 pub fn Shaping.new(plant: Plant, features: [Feature], variation: u8) -> Shaping {
+  claim every term: Term {
+    result.description.says(term) == (plant.shows(term) and features.has(term.feature))
+  }
+
+  // Nothing counts as hers until she changes it.
+  claim every feature: Feature { not result.has_shaped(feature) }
+
   description = plant.description(features)
   start = Sprig.from_dials(dial => match description.term_for(dial.feature) {
     some(term) => example(rival(term, variation)).at(dial)
@@ -37,6 +44,13 @@ fn rival(term: Term, variation: u8) -> Term {
 
 // Whether the learner has changed this feature since the round began.
 pub fn Shaping.has_shaped(self, feature: Feature) -> Bool {
+  claim result == (@sprig.grafted(feature, @start) != @sprig)
+
+  // So a word that she has got right always counts.
+  claim every term: Term {
+    if term.feature == feature and @description.says(term) and term.covers(@sprig) { result }
+  }
+
   Dial.all.any(dial => dial.feature == feature and @sprig.at(dial) != @start.at(dial))
 }
 
