@@ -11,6 +11,9 @@ import ./session
 
 const config = site.Config { base: "./" }
 
+// The notebook is wiped only once she has said that she's sure.
+claim before session.start_afresh() { dialog.confirm returned true }
+
 table Screen | label: Str {
   practise   | "Practise"
   meanings   | "Your meanings"

@@ -1,5 +1,6 @@
 import test_tabs { BrowserTab, css, open_blank_tab, open_tab }
 
+import ./drawing/leaf
 import ./helpers { open_with, saved_notebook, skip_round, sprig_shown }
 import ./rules/borders { example, is_clear }
 import ./rules/glossary { Term, term_of }
@@ -73,6 +74,18 @@ test "someone who knows the words gets every round right, and is accused of noth
 
   tab.click("Your meanings")
   expect tab.count(css(".troubled")) == 0 and tab.count(css(".sound")) >= 15
+}
+
+test "a round of two words saves both, with the sprig that was on the sheet" {
+  tab = open_with([], rounds_done: each(6, 7))
+  if tab.count(css("legend")) == 0 { shape_to_fit(tab) } else { name_what_is_drawn(tab) }
+  sprig = sprig_shown(tab)
+  expect tab.attribute(css(".one-leaf .blade"), "d") == leaf.outline_path(sprig)
+  tab.click("Check")
+
+  marked = tab.texts(css(".lesson dfn")).filter_map(word => Term.from_name(word))
+  expect marked.size == 2
+  expect saved_notebook(tab).usages == marked.map(term => Usage { term, sprig })
 }
 
 test "every screen fits a small phone" {

@@ -14,6 +14,19 @@ import ./sprig { Feature }
 
 // The rounds come in threes: one to shape, one to name, and one about a gap, if she has any.
 pub fn next_round(notebook: Notebook, edit rng: Rng) -> Round {
+  // Once she has misused a word, every third round is about a gap, and no other round is.
+  claim (result is :naming(round) and round.subject is :gap(_))
+    == (notebook.rounds_done % 3 == 2 and any it in notebook.usages { not it.fits() })
+  claim if result is :naming(round) and round.subject is :gap(gap) {
+    notebook.usages.has(gap.stray) and not gap.stray.fits()
+  }
+
+  // Every round asks something, and waits for her to answer it.
+  claim not result.is_ready()
+  claim if result is :shaping(round) {
+    any term: Term { round.description.says(term) }
+  }
+
   // Everyone begins with the same word, on a plain oval leaf.
   if notebook.rounds_done == 0 { return :shaping(Shaping(:jarrah, [:shape], 2)) }
 
