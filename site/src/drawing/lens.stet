@@ -1,6 +1,7 @@
 // How much of a leaf each close-up takes in, as half the side of its square.
 import ../rules/sprig { Sprig }
 import ./blade
+import ./curve { Point, point }
 import ./leaf
 
 // A narrower leaf has smaller details, so it's magnified more.
@@ -14,3 +15,10 @@ pub fn tip_radius(sprig: Sprig) -> F64 {
 
 // Lobes are far apart, so the lens draws back to take in a few of them.
 pub fn edge_radius(sprig: Sprig) -> F64 { radius(sprig) * (1.0 + F64(sprig.depth) / 50.0) }
+
+// The edge is looked at where the leaf is widest. This is in the picture's units, where y runs
+// down.
+pub fn edge_centre(sprig: Sprig) -> Point {
+  widest = blade.widest_point(sprig) * leaf.length
+  point(widest.x - edge_radius(sprig) * 0.35, -widest.y)
+}

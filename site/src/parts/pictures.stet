@@ -1,5 +1,4 @@
 // The pictures of leaves and sprigs. Their colours are in pictures.css.
-import ../drawing/blade
 import ../drawing/leaf
 import ../drawing/lens
 import ../drawing/stem
@@ -74,10 +73,9 @@ pub view TipLens(sprig: Sprig) {
 }
 
 pub view EdgeLens(sprig: Sprig) {
-  radius = lens.edge_radius(sprig)
-  widest = blade.widest_point(sprig) * leaf.length
+  centre = lens.edge_centre(sprig)
 
-  <Lens sprig={sprig} x={widest.x - radius * 0.35} y={-widest.y} radius={radius}/>
+  <Lens sprig={sprig} x={centre.x} y={centre.y} radius={lens.edge_radius(sprig)}/>
 }
 
 // The picture that shows this feature best.

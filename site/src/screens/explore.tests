@@ -1,7 +1,10 @@
 import test_tabs { BrowserTab, css, open_tab }
 
+import ../drawing/curve { point }
 import ../drawing/leaf
+import ../drawing/ruler
 import ../helpers { tip_span }
+import ../rules/glossary { Term }
 import ../rules/sprig { Dial }
 import ../wording
 
@@ -84,4 +87,22 @@ test "on a linear leaf, the close-up shows an obtuse tip as obtuse and an acute 
   width = view_box.words().list()[2].to_float() else panic("the close-up has no width")
   outline = tab.attribute(css(".lenses > :first-child .blade"), "d") else panic("no outline")
   expect least <= tip_span(outline, width) <= most
+}
+
+test "the close-up on the page shows each kind of edge as its word" {
+  (depth, teeth, term) =
+    each((7, 23, Term.crenate), (18, 56, Term.dentate), (7, 77, Term.serrate), (31, 15, Term.lobed))
+  tab = open_explore()
+  outline_in_lens = css(".lenses > :last-child .blade")
+  tab.type("Edge cuts", "0")
+  smooth = tab.attribute(outline_in_lens, "d") else panic("no outline")
+  tab.type("Edge cuts", "{depth}")
+  tab.type("Tooth shape", "{teeth}")
+  outline = tab.attribute(outline_in_lens, "d") else panic("no outline")
+
+  view_box = tab.attribute(css(".lenses > :last-child svg"), "viewBox") else panic("no close-up")
+  [left, top, side, _] =
+    view_box.words().list().filter_map(it => it.to_float()) else panic("{view_box} isn't a box")
+  radius = side / 2.0
+  expect ruler.close_up(outline, smooth, point(left + radius, top + radius), radius).word() == term
 }

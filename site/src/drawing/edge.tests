@@ -1,0 +1,85 @@
+// She names an edge by how it looks in the close-up, so these tests measure it there.
+import random
+
+import ../rules/borders { example, heartland, is_clear }
+import ../rules/gap { Gap }
+import ../rules/glossary { Term, term_of, terms_for }
+import ../rules/notebook { Usage }
+import ../rules/plants { Plant }
+import ../rules/specimen { Specimen }
+import ../rules/sprig { Dial, Sprig }
+import ./leaf
+import ./lens
+import ./ruler { CloseUp }
+
+fn close_up_of(sprig: Sprig) -> CloseUp {
+  (outline, smooth) = (leaf.outline_path(sprig), leaf.outline_path(sprig.turned(:depth, 0)))
+  ruler.close_up(outline, smooth, lens.edge_centre(sprig), lens.edge_radius(sprig))
+}
+
+fn looks_like_its_word(sprig: Sprig) -> Bool { close_up_of(sprig).word() == term_of(sprig, :edge) }
+
+test "every plant's edge looks like its word" (seed: u32) {
+  var rng = random.new(seed)
+  for plant in Plant.all {
+    expect looks_like_its_word(Specimen.pick(plant, edit rng).sprig)
+  }
+}
+
+// The least and the most that a dial can be on a specimen of this plant.
+fn ends(plant: Plant, dial: Dial) -> List<Int> {
+  term = plant.term_for(dial.feature)
+  range = heartland(term, dial)
+  [range.low, range.high].map(end => (example(term).at(dial) + end) / 2)
+}
+
+test "so does the most awkward specimen of each" {
+  plant = Plant.all[each(0..Plant.all.size)]
+  var corners: List<Sprig> = [Sprig {}]
+  for dial in [Dial.width, :widest, :depth, :teeth, :tip] {
+    corners = corners.flat_map(sprig => ends(plant, dial).map(end => sprig.turned(dial, end)))
+  }
+
+  expect corners.filter(sprig => not looks_like_its_word(sprig)) == []
+}
+
+test "the sprig between two meanings of an edge looks like its word" (sprig: Sprig) {
+  for term in terms_for(:edge) {
+    expect looks_like_its_word(Gap(Usage { term, sprig }).specimen.sprig)
+  }
+}
+
+test "on the plain leaf of such a round, every edge that's clear of the borders looks like its word" {
+  set_time_limit(120s)
+  depth = each(0..=60)
+  sprigs = List.filled_by(101, teeth => Sprig { depth, teeth }).filter(it => is_clear(it, :edge))
+  expect sprigs.filter(sprig => not looks_like_its_word(sprig)) == []
+}
+
+test "the cuts are as deep as their dial says, at every width" {
+  set_time_limit(120s)
+  (depth, teeth) = (each(4, 14, 24, 25, 44, 60), each(0, 50, 100))
+  for width in 4..=100 {
+    expect (close_up_of(Sprig { width, depth, teeth }).depth() / F64(depth)).is_near(1.0, 0.07)
+  }
+}
+
+test "each kind of tooth keeps its shape, at every width" {
+  set_time_limit(120s)
+  term = each(Term.crenate, Term.dentate, Term.serrate)
+  (depths, shapes) = (heartland(term, :depth), heartland(term, :teeth))
+  (depth, teeth) = (each(depths.low, depths.high), each(shapes.low, shapes.high))
+  for width in 4..=100 {
+    expect close_up_of(Sprig { width, depth, teeth }).tooth_word() == term
+  }
+}
+
+test "a smooth edge has no dip in it, on either side of the widest point" (sprig: Sprig) {
+  edge = leaf.right_edge(sprig.turned(:depth, 0))
+  widest = edge.map(it => it.x).max() else panic("no points")
+  top = edge.find_where(it => it.x == widest) else panic("the widest point isn't on the edge")
+  for at in 1..edge.size {
+    rise = edge[at].x - edge[at - 1].x
+    expect if at <= top { rise > -0.0001 } else { rise < 0.0001 }
+  }
+}
