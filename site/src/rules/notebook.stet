@@ -68,11 +68,7 @@ pub fn Notebook.record(edit self, usage: Usage) {
   claim @rounds_done == old @rounds_done
 
   while @usages_of(usage.term).size >= usages_kept {
-    invariant is_ending(@usages_of(usage.term), old @usages_of(usage.term))
     invariant @usages_of(usage.term).size >= min(old @usages_of(usage.term).size, usages_kept - 1)
-    invariant every other: Term {
-      other == usage.term or @usages_of(other) == old @usages_of(other)
-    }
 
     @forget_oldest(usage.term)
   }
@@ -99,10 +95,6 @@ pub proof fn filters_word_by_word(usages: [Usage], term: Term, is_kept: fn(Usage
   if usages.size > 0 {
     filters_word_by_word(usages[..usages.size - 1], term, is_kept)
   }
-}
-
-spec fn is_ending(part: [Usage], whole: [Usage]) -> Bool {
-  part.size <= whole.size and part == whole[whole.size - part.size..]
 }
 
 // The README's limit is written out here, so that a slip in `usages_kept` is caught.

@@ -108,6 +108,8 @@ pub fn Round.write_up(self, edit notebook: Notebook) {
   }
 
   @note_answer(edit notebook)
+
+  // Noting her answer adds each word, and drops only a use that now has five newer ones.
   spec written = notebook
   prove every term: Term {
     if gave(self, term) { written.usages.has(Usage { term, sprig: drawn(self) }) }
@@ -126,6 +128,7 @@ pub fn Round.write_up(self, edit notebook: Notebook) {
 
   if self is :naming(round) and round.subject is :gap(gap) {
     if round.answer.says(term_of(round.sprig(), gap.stray.term.feature)) {
+      // Her answer was right, so it isn't among the uses that go.
       prove rightly_named_gap(self) == gap
       prove every term: Term {
         if gave(self, term) { not gap.settles(Usage { term, sprig: drawn(self) }) }
@@ -151,7 +154,6 @@ fn Round.note_answer(self, edit notebook: Notebook) {
 
   usages = @usages()
   for at, usage in usages {
-    invariant notebook.rounds_done == old notebook.rounds_done
     invariant every term: Term {
       notebook.usages_of(term)
         == if usages[..at].any(it => it.term == term) {
