@@ -54,8 +54,10 @@ fn curve_to_tip(sprig: Sprig, tip_y: F64) -> List<Point> {
   hollow = point(widest.x * 0.62, max(neck.y - widest.x * 1.1, mix(flank.y, neck.y, 0.62)))
   shoulder = plain.toward(hollow, fineness(sprig))
 
-  // The last stretch is straight, so that the tip's angle can be seen.
-  spline([widest, flank, shoulder, neck, tip.toward(neck, 0.2)]) + [tip]
+  // The last stretch is straight, so that the tip's angle can be seen. A notch needs more of it,
+  // or a shallow one would be rounded away and look squared off.
+  straight = mix(0.2, 0.6, ramp(F64(sprig.tip), 185.0, 206.0))
+  spline([widest, flank, shoulder, neck, tip.toward(neck, straight)]) + [tip]
 }
 
 // From the tip to its neck, which is the guide that the outline arrives from. Its direction sets

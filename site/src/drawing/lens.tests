@@ -2,8 +2,10 @@
 import random
 
 import ../helpers { tip_span }
-import ../rules/borders { heartland }
-import ../rules/glossary { Term, stated, term_of }
+import ../rules/borders { heartland, is_clear }
+import ../rules/gap { Gap }
+import ../rules/glossary { Term, stated, term_of, terms_for }
+import ../rules/notebook { Usage }
 import ../rules/plants { Plant }
 import ../rules/specimen { Specimen }
 
@@ -40,4 +42,16 @@ test "every plant's tip looks like its word, whichever of the five that is" (see
     sprig = Specimen.pick(plant, edit rng).sprig
     expect looks_like(term_of(sprig, :tip), sprig)
   }
+}
+
+test "so does the tip of a sprig between two meanings" (hers: Sprig) {
+  for term in terms_for(:tip) {
+    sprig = Gap(Usage { term, sprig: hers }).specimen.sprig
+    expect looks_like(term_of(sprig, :tip), sprig)
+  }
+}
+
+test "on the plain leaf of such a round, every tip that's clear of the borders looks like its word" {
+  sprigs = List.filled_by(291, step => Sprig { tip: 10 + step }).filter(it => is_clear(it, :tip))
+  expect sprigs.filter(sprig => not looks_like(term_of(sprig, :tip), sprig)).map(it => it.tip) == []
 }
