@@ -18,7 +18,9 @@ pub fn next_round(notebook: Notebook, edit rng: Rng) -> Round {
   claim (result is :naming(round) and round.subject is :gap(_))
     == (notebook.rounds_done % 3 == 2 and any it in notebook.usages { not it.fits() })
   claim if result is :naming(round) and round.subject is :gap(gap) {
-    notebook.usages.has(gap.stray) and not gap.stray.fits()
+    notebook.usages.has(gap.stray)
+      and not gap.stray.fits()
+      and gap_for(notebook, gap.stray.term) == gap
   }
 
   // Every round asks something, and waits for her to answer it.
