@@ -1,7 +1,7 @@
 import test_tabs { BoundingBox, BrowserTab, css, open_tab }
 
 import ../drawing/leaf
-import ../helpers { open_with, saved_notebook, sprig_shown }
+import ../helpers { open_with, saved_notebook, skip_round, sprig_shown }
 import ../rules/notebook { Usage }
 import ../rules/sprig { Sprig }
 
@@ -174,6 +174,28 @@ test "a wide miss that's too near a border to be asked about outlasts a right an
   expect answer(tab, :elliptic)
   expect wrong_widths(tab, :elliptic) == [86]
   expect standing(tab, :elliptic) == "stretched into orbicular"
+}
+
+test "naming the same sprig inside the word over and over doesn't push a wide miss out" {
+  tab = open_with([Usage { term: :elliptic, sprig: Sprig { width: 86 } }])
+  for _ in 0..5 {
+    tab.click("Your meanings")
+    if not tab.is_visible("Try one in between") { break }
+    expect try_between(tab, :elliptic).width == 72 and answer(tab, :elliptic)
+  }
+
+  expect wrong_widths(tab, :elliptic) == [86]
+  expect standing(tab, :elliptic) == "stretched into orbicular"
+}
+
+test "nor is that sprig dealt again once she has named it" {
+  tab = open_with([Usage { term: :elliptic, sprig: Sprig { width: 86 } }], rounds_done: 8)
+  expect tab.texts(css(".eyebrow")) == ["Round 9 · Between two meanings"]
+  expect answer(tab, :elliptic)
+  tab.click("Next sprig")
+  for _ in 0..2 { skip_round(tab) }
+  expect tab.has_text(css(".eyebrow"), "Round 12")
+  expect not tab.has_text(css(".eyebrow"), "Between two meanings")
 }
 
 test "a dealt round also works from her latest misuse that's clear of the borders" {
