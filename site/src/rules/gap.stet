@@ -99,6 +99,14 @@ pub fn gap_for(notebook: Notebook, term: Term) -> Gap? {
     }
   }
 
+  // She's asked again about a sprig that she has named rightly only if that would now clear her
+  // wrong use. Otherwise the repeats would pile up as newer uses, and push it out.
+  claim if result is some(gap) {
+    gap.settles(gap.stray) or every it in notebook.usages {
+      not (it.sprig == gap.specimen.sprig and it.term.feature == term.feature and it.fits())
+    }
+  }
+
   // The gap is from a wrong use of hers. It passes over a later one only to keep clear of the
   // borders.
   spec usages = notebook.usages
