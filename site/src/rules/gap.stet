@@ -83,9 +83,38 @@ fn part_way(from: Int, to: Int, step: Step) -> Int {
   to + (from - to) * (last_step - step) / last_step
 }
 
+// The gap to ask her about, if there's anything to learn by asking.
+pub fn gap_for(notebook: Notebook, term: Term) -> Gap? {
+  // She's asked again about a sprig that she has named rightly only if that would now clear her
+  // wrong use. Otherwise the repeats would pile up as newer uses, and push it out.
+  claim if result is some(gap) {
+    gap.settles(gap.stray) or every it in notebook.usages {
+      not (it.sprig == gap.specimen.sprig and it.term.feature == term.feature and it.fits())
+    }
+  }
+
+  // Nothing else holds a gap back, so a wrong use that's clear of the borders always has one.
+  claim result == match latest_gap(notebook, term) {
+    some(gap) if gap.settles(gap.stray) or not gap.was_named_rightly(notebook) => some(gap)
+    else => none
+  }
+
+  claim every it in notebook.usages {
+    if it.misuses(term) and is_clear(it.sprig, term.feature) { result is not none }
+  }
+
+  gap = try latest_gap(notebook, term)
+  if gap.clears(gap.stray) or not gap.was_named_rightly(notebook) { gap } else { none }
+}
+
+fn Gap.was_named_rightly(self, notebook: Notebook) -> Bool {
+  sprig = @specimen.sprig
+  notebook.usages.has(Usage { term: term_of(sprig, @stray.term.feature), sprig })
+}
+
 // Her latest wrong use of a term is the best guide to what she means by it now. One that's clear of
 // the borders comes first, since there's sure to be disputed ground to ask about.
-pub fn gap_for(notebook: Notebook, term: Term) -> Gap? {
+fn latest_gap(notebook: Notebook, term: Term) -> Gap? {
   claim (result is none) == every it in notebook.usages { it.term != term or it.fits() }
 
   // While she has misused the term well clear of a border, she's asked about a sprig that it
@@ -96,14 +125,6 @@ pub fn gap_for(notebook: Notebook, term: Term) -> Gap? {
         and gap.stray.term == term
         and not term.covers(gap.specimen.sprig)
         and is_clear(gap.stray.sprig, term.feature)
-    }
-  }
-
-  // She's asked again about a sprig that she has named rightly only if that would now clear her
-  // wrong use. Otherwise the repeats would pile up as newer uses, and push it out.
-  claim if result is some(gap) {
-    gap.settles(gap.stray) or every it in notebook.usages {
-      not (it.sprig == gap.specimen.sprig and it.term.feature == term.feature and it.fits())
     }
   }
 
@@ -158,10 +179,14 @@ pub fn Gap.close(self, edit notebook: Notebook) {
     if not @stray.truth().covers(usage.sprig) { notebook.usages.has(usage) }
   }
 
+  notebook.usages.retain(usage => not @clears(usage))
+}
+
+fn Gap.clears(self, usage: Usage) -> Bool {
+  claim result == @settles(usage)
+
   is_inside = @stray.term.covers(@specimen.sprig)
-  notebook.usages.retain(usage => {
-    usage.fits() or (is_inside and usage.is_wide_miss()) or not @is_passed_by(usage)
-  })
+  not usage.fits() and not (is_inside and usage.is_wide_miss()) and @is_passed_by(usage)
 }
 
 // Whether a use lies at or beyond the specimen. On a dial where the use is within the term's range,

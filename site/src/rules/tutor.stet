@@ -14,9 +14,10 @@ import ./sprig { Feature }
 
 // The rounds come in threes: one to shape, one to name, and one about a gap, if she has any.
 pub fn next_round(notebook: Notebook, edit rng: Rng) -> Round {
-  // Once she has misused a word, every third round is about a gap, and no other round is.
+  // While there's a gap to ask about, every third round is about one, and no other round is.
+  spec has_a_gap = any term: Term { gap_for(notebook, term) is not none }
   claim (result is :naming(round) and round.subject is :gap(_))
-    == (notebook.rounds_done % 3 == 2 and any it in notebook.usages { not it.fits() })
+    == (notebook.rounds_done % 3 == 2 and has_a_gap)
   claim if result is :naming(round) and round.subject is :gap(gap) {
     notebook.usages.has(gap.stray)
       and not gap.stray.fits()
