@@ -198,6 +198,29 @@ test "nor is that sprig dealt again once she has named it" {
   expect not tab.has_text(css(".eyebrow"), "Between two meanings")
 }
 
+test "naming an elliptic leaf doesn't undo a swap of lanceolate and oblanceolate" {
+  tab = open_with([
+    Usage { term: :lanceolate, sprig: Sprig { width: 23, widest: 62 } },
+    Usage { term: :oblanceolate, sprig: Sprig { width: 23, widest: 27 } },
+  ])
+
+  expect standing(tab, :lanceolate) == "swapped with oblanceolate"
+  expect Term.elliptic.covers(try_between(tab, :lanceolate))
+  expect answer(tab, :elliptic)
+  expect standing(tab, :lanceolate) == "swapped with oblanceolate"
+}
+
+test "naming a dentate edge doesn't pass serrate, when she has used it for a crenate one" {
+  tab = open_with([90, 30].map(teeth => Usage {
+    term: :serrate,
+    sprig: Sprig { depth: 12, teeth },
+  }))
+
+  expect Term.dentate.covers(try_between(tab, :serrate))
+  expect answer(tab, :dentate)
+  expect standing(tab, :serrate) == "stretched into crenate"
+}
+
 test "a dealt round also works from her latest misuse that's clear of the borders" {
   tab = open_with(lanceolate_at([60, 50, 35]), rounds_done: 8)
   expect Term.ovate.covers(sprig_shown(tab))
