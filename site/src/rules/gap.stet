@@ -164,6 +164,13 @@ pub fn Gap.close(self, edit notebook: Notebook) {
     if usage.is_wide_miss() and usage.term.covers(@specimen.sprig) { notebook.usages.has(usage) }
   }
 
+  // Nor can a third word's sprig show that she has stopped confusing the other two.
+  claim every usage in old notebook.usages {
+    if usage.is_wide_miss() and not usage.truth().covers(@specimen.sprig) {
+      notebook.usages.has(usage)
+    }
+  }
+
   // Nor can it speak for a use that's nearer to the term than it is, on any dial.
   claim every usage in old notebook.usages {
     if any dial: Dial {

@@ -107,6 +107,17 @@ pub fn Round.write_up(self, edit notebook: Notebook) {
     }
   }
 
+  // That right answer has to be the very word that she should have used.
+  claim every term: Term {
+    uses = (old notebook).usages_of(term)
+    every at in 0..uses.size {
+      if uses[at].is_wide_miss() and not notebook.usages.has(uses[at]) {
+        (gave(self, term) and uses.size - at >= 5)
+          or (gave(self, uses[at].truth()) and uses[at].truth().covers(drawn(self)))
+      }
+    }
+  }
+
   @note_answer(edit notebook)
 
   // Noting her answer adds each word, and drops only a use that now has five newer ones.

@@ -1,5 +1,5 @@
 import ./borders { example }
-import ./glossary { stated, term_of }
+import ./glossary { stated, term_of, terms_for }
 import ./notebook { Usage }
 import ./span { Span, span }
 import ./sprig { Dial, Sprig }
@@ -71,6 +71,42 @@ test "a learner's swap is found, no other is invented, and it clears once she ha
 
   play(edit notebook, edit rng, 60, term => term)
   expect Term.all.all(term => finding(notebook, term) == :sound)
+}
+
+test "someone who goes on swapping two words loses no plain misuse, but by five newer uses" (
+  one: Term,
+  seed: u32,
+) {
+  var notebook = Notebook {}, rng = random.new(seed)
+  other = rng.choice(terms_for(one.feature).filter(it => it != one)) else panic("no other term")
+  for _ in 0..60 {
+    var round = next_round(notebook, edit rng)
+    match edit round {
+      // She draws anywhere on the ground that she believes in, right up to its borders.
+      :shaping(it) => for term in it.description.terms() {
+        for dial in term.feature.dials() {
+          range = stated(swapping(one, other, term), dial)
+          it.sprig = it.sprig.turned(dial, rng.between(range.low, range.high))
+        }
+      }
+      :naming(it) => for feature in Feature.all {
+        it.choose(swapping(one, other, term_of(it.sprig(), feature)))
+      }
+    }
+
+    before = [one, other].map(term => notebook.usages_of(term))
+    round.write_up(edit notebook)
+    notebook.rounds_done += 1
+    for uses in before {
+      for at, usage in uses {
+        expect notebook.usages.has(usage) or not usage.is_wide_miss() or uses.size - at == 5
+      }
+    }
+  }
+}
+
+fn swapping(one: Term, other: Term, term: Term) -> Term {
+  if term == one { other } else if term == other { one } else { term }
 }
 
 // Answers a round as someone whose `term` takes in everything from the glossary's example out to
