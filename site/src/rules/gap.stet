@@ -147,14 +147,14 @@ fn latest_gap(notebook: Notebook, term: Term) -> Gap? {
 }
 
 // Once she names the specimen rightly, her meaning no longer reaches that far. So this takes out
-// her wrong uses of the term that lie at or beyond it. If the term covers the specimen, she may
-// have named it by her old meaning, so then only the near misses among them go.
+// her wrong uses of the term that lie at or beyond it. Unless the specimen has the same name as her
+// stray, she may have named it by her old meaning, so then only the near misses among them go.
 pub fn Gap.close(self, edit notebook: Notebook) {
   claim notebook.usages == old notebook.usages.filter(usage => not @settles(usage))
   claim notebook.rounds_done == old notebook.rounds_done
   claim not notebook.usages.has(@stray)
     or @stray.fits()
-    or (@stray.is_wide_miss() and @stray.term.covers(@specimen.sprig))
+    or (@stray.is_wide_miss() and not @stray.truth().covers(@specimen.sprig))
   claim every usage in old notebook.usages {
     if usage.fits() or usage.term != @stray.term { notebook.usages.has(usage) }
   }
@@ -192,8 +192,8 @@ pub fn Gap.close(self, edit notebook: Notebook) {
 fn Gap.clears(self, usage: Usage) -> Bool {
   claim result == @settles(usage)
 
-  is_inside = @stray.term.covers(@specimen.sprig)
-  not usage.fits() and not (is_inside and usage.is_wide_miss()) and @is_passed_by(usage)
+  has_same_name = @stray.truth().covers(@specimen.sprig)
+  not usage.fits() and (has_same_name or not usage.is_wide_miss()) and @is_passed_by(usage)
 }
 
 // Whether a use lies at or beyond the specimen. On a dial where the use is within the term's range,
@@ -227,7 +227,7 @@ pub spec fn Gap.settles(self, usage: Usage) -> Bool {
     and not term.covers(usage.sprig)
     and @stray.truth().covers(usage.sprig)
     and is_at_or_beyond
-    and not (term.covers(shown) and usage.is_wide_miss())
+    and (usage.truth().covers(shown) or not usage.is_wide_miss())
 }
 
 // How far a sprig is outside a term's range on one dial, or 0 if it's within it.

@@ -48,14 +48,17 @@ test "naming a broad leaf rightly doesn't clear a narrow one that's nearer to th
   expect notebook.usages == [lanceolate(20, 50)]
 }
 
-test "a stray at the border of far ground is tried on the ground between, and cleared by that" {
+test "a stray at the border of far ground is tried once on the ground between, and outlasts it" {
   // No oblanceolate sprig that's clear of the borders lies between hers and the glossary's.
-  nearer = lanceolate(23, 43)
-  var notebook = Notebook { usages: [nearer, lanceolate(23, 62)] }
+  usages = [lanceolate(23, 43), lanceolate(23, 62)]
+  var notebook = Notebook { usages }
   gap = gap_for(notebook, :lanceolate) else panic("there's a stray")
   expect term_of(gap.specimen.sprig, :shape) == :elliptic
   gap.close(edit notebook)
-  expect notebook.usages == [nearer]
+  expect notebook.usages == usages
+
+  notebook.record(Usage { term: :elliptic, sprig: gap.specimen.sprig })
+  expect gap_for(notebook, :lanceolate) is none
 }
 
 test "a sprig inside the term takes out the near misses beyond it, and nothing wider" {

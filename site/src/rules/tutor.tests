@@ -73,6 +73,16 @@ test "a learner's swap is found, no other is invented, and it clears once she ha
   expect Term.all.all(term => finding(notebook, term) == :sound)
 }
 
+test "a misuse that no sprig between can clear is asked about once, and goes as she practises" {
+  var notebook = Notebook { rounds_done: 1 }, rng = random.new(each(0..4))
+  notebook.record(Usage { term: :lanceolate, sprig: Sprig { width: 23, widest: 62 } })
+  play(edit notebook, edit rng, 2, term => term)
+  expect finding(notebook, :lanceolate) is not :sound and gap_for(notebook, :lanceolate) is none
+
+  play(edit notebook, edit rng, 60, term => term)
+  expect finding(notebook, :lanceolate) == :sound
+}
+
 test "someone who goes on swapping two words loses no plain misuse, but by five newer uses" (
   one: Term,
   seed: u32,
