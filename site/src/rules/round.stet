@@ -184,6 +184,13 @@ test "only a feature that's both described and shaped is evidence" {
   expect Round.shaping(round).usages() == [Usage { term: :acuminate, sprig: round.sprig }]
 }
 
+test "moving the tooth slider of a smooth edge isn't evidence" {
+  var round = Shaping(:bitterbush, [:edge], 0)
+  expect round.description.says(:serrate) and round.sprig.depth == 0
+  round.sprig = round.sprig.turned(:teeth, 100)
+  expect Round.shaping(round).usages() == [] and not round.is_ready()
+}
+
 test "a round about a gap that she hasn't answered clears nothing" {
   stray = Usage { term: :lanceolate, sprig: Sprig { width: 62, widest: 27 } }
   var notebook = Notebook { usages: [stray] }
