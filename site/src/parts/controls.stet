@@ -6,7 +6,7 @@ pub view Controls(sprig: Sprig, on.change: Sprig) {
   <div class="controls">
     for dial in Dial.all {
       words = wording.control(dial)
-      is_idle = dial == :teeth and sprig.depth == 0
+      is_idle = sprig.is_idle(dial)
       <div class="control" class.idle={is_idle}>
         <label for="dial-{dial.name}">{words.label}</label>
         <input

@@ -44,14 +44,17 @@ fn rival(term: Term, variation: u8) -> Term {
 
 // Whether the learner has changed this feature since the round began.
 pub fn Shaping.has_shaped(self, feature: Feature) -> Bool {
-  claim result == (@sprig.grafted(feature, @start) != @sprig)
+  spec is_still_smooth = feature == :edge and @start.depth == 0 and @sprig.depth == 0
+  claim result == (@sprig.grafted(feature, @start) != @sprig and not is_still_smooth)
 
   // So a word that she has got right always counts.
   claim every term: Term {
     if term.feature == feature and @description.says(term) and term.covers(@sprig) { result }
   }
 
-  Dial.all.any(dial => dial.feature == feature and @sprig.at(dial) != @start.at(dial))
+  Dial.all.any(dial => {
+    dial.feature == feature and not @sprig.is_idle(dial) and @sprig.at(dial) != @start.at(dial)
+  })
 }
 
 // There's nothing to check until a described feature has been changed.

@@ -59,6 +59,9 @@ pub fn Sprig.at(self, dial: Dial) -> Int {
   }
 }
 
+// An edge with no cuts has no teeth, so their dial does nothing to it.
+pub fn Sprig.is_idle(self, dial: Dial) -> Bool { dial == :teeth and @depth == 0 }
+
 // Builds a sprig from a setting for each dial. A dial stops at the end of its range.
 pub fn Sprig.from_dials(setting: pure fn(Dial) -> Int) -> Sprig {
   Sprig {
