@@ -6,6 +6,7 @@ import ../rules/gap { Gap }
 import ../rules/glossary { Term, term_of, terms_for }
 import ../rules/notebook { Usage }
 import ../rules/plants { Plant }
+import ../rules/shaping { Shaping }
 import ../rules/specimen { Specimen }
 import ../rules/sprig { Dial, Sprig }
 import ./leaf
@@ -54,6 +55,14 @@ test "on the plain leaf of such a round, every edge that's clear of the borders 
   depth = each(0..=60)
   sprigs = List.filled_by(101, teeth => Sprig { depth, teeth }).filter(it => is_clear(it, :edge))
   expect sprigs.filter(sprig => not looks_like_its_word(sprig)) == []
+}
+
+test "the teeth that spoil a linear, entire leaf can be seen" {
+  // This round starts crenate. She narrows the leaf, and goes by the close-up for its edge.
+  round = Shaping(:myrtle, [:shape, :edge], 0)
+  sprig = round.sprig.turned(:width, 5)
+  expect round.description.marks(sprig).map(it => it.is_right) == [true, false]
+  expect close_up_of(sprig).word() == Term.crenate
 }
 
 test "the cuts are as deep as their dial says, at every width" {
