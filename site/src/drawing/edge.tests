@@ -65,6 +65,24 @@ test "the teeth that spoil a linear, entire leaf can be seen" {
   expect close_up_of(sprig).word() == Term.crenate
 }
 
+test "every kind of edge looks like its word, at every width" {
+  set_time_limit(120s)
+  term = terms_for(:edge)[each(0..5)]
+  (depths, shapes) = (heartland(term, :depth), heartland(term, :teeth))
+  (depth, teeth) = (each(depths.low, depths.high), each(shapes.low, shapes.high))
+  expect List
+      .filled_by(97, step => 4 + step)
+      .filter(width => not looks_like_its_word(Sprig { width, depth, teeth }))
+    == []
+}
+
+test "so does every edge that's clear of the borders on a linear leaf, whatever its tip" (
+  rough: Sprig,
+) {
+  sprig = Specimen.near(rough).sprig.turned(:width, each(4..=12))
+  expect looks_like_its_word(sprig)
+}
+
 test "the cuts are as deep as their dial says, at every width" {
   set_time_limit(120s)
   (depth, teeth) = (each(4, 14, 24, 25, 44, 60), each(0, 50, 100))
