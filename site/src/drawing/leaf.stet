@@ -19,10 +19,13 @@ pub fn right_edge(sprig: Sprig) -> List<Point> {
     + upper[last_cut..]
 }
 
-// Cuts a whole number of teeth along a stretch of the edge. Deeper cuts are further apart.
+// Cuts a whole number of teeth along a stretch of the edge. Deeper cuts are further apart. On a
+// narrow leaf they're closer, so that a whole tooth or lobe fits in the close-up.
 fn toothed(sprig: Sprig, stretch: Trail) -> List<Point> {
   depth = F64(sprig.depth) / 100.0
-  spacing = (0.03 + 2.0 * depth * blade.widest_point(sprig).x).clamp(0.035, 0.21)
+  half_width = blade.widest_point(sprig).x
+  usual = (0.03 + 2.0 * depth * half_width).clamp(0.035, 0.21)
+  spacing = min(usual, half_width * (0.7 + depth))
   count = (stretch.length() / spacing).round().to_int_clamped(1, 99)
 
   List.filled_by(count * steps_in_a_tooth, step => {
@@ -30,7 +33,7 @@ fn toothed(sprig: Sprig, stretch: Trail) -> List<Point> {
     uncut = stretch.at((F64(step / steps_in_a_tooth) + along) / F64(count) * stretch.length())
 
     // The cuts grow shallower where the leaf narrows, or they'd pinch off its ends.
-    fade = ramp(uncut.x / blade.widest_point(sprig).x, 0.0, 0.85)
+    fade = ramp(uncut.x / half_width, 0.0, 0.85)
     uncut.toward(midrib_behind(sprig, uncut), depth * cut * fade)
   })
 }

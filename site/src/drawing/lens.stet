@@ -13,8 +13,11 @@ pub fn tip_radius(sprig: Sprig) -> F64 {
   min(radius(sprig) * 1.45, neck.x.hypot(neck.y) * 2.0)
 }
 
-// Lobes are far apart, so the lens draws back to take in a few of them.
-pub fn edge_radius(sprig: Sprig) -> F64 { radius(sprig) * (1.0 + F64(sprig.depth) / 50.0) }
+// A cut's size goes with the leaf's width, so on the narrowest leaves the lens's does too. Lobes
+// are far apart, so it draws back to take in a few of them.
+pub fn edge_radius(sprig: Sprig) -> F64 {
+  min(radius(sprig), 1.4 * F64(sprig.width)) * (1.0 + F64(sprig.depth) / 50.0)
+}
 
 // The edge is looked at where the leaf is widest. This is in the picture's units, where y runs
 // down.
