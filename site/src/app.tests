@@ -117,3 +117,18 @@ test "both kinds of round can be played from the keyboard" {
 
   expect saved_notebook(tab).usages.size == 2
 }
+
+// Whether the control that has the focus is in the window, and clear of what stays put over it.
+fn can_see_the_focus(tab: BrowserTab, window_height: Int) -> Bool {
+  focused = tab.bounding_box(css(":focus"))
+  0.0 <= focused.y <= F64(window_height) - focused.height
+    and tab.bounding_boxes(css(".sheet, .actions")).all(cover => not cover.overlaps(focused))
+}
+
+test "in a small window, tabbing back to a slider brings it out from under the sheet" {
+  tab = open_tab("/")
+  tab.resize(853, 533)
+  tab.focus("Leaves at a node")
+  for _ in 0..5 { tab.press("shift+tab") }
+  expect tab.is_focused("Leaf width") and can_see_the_focus(tab, 533)
+}
