@@ -132,3 +132,22 @@ test "in a small window, tabbing back to a slider brings it out from under the s
   for _ in 0..5 { tab.press("shift+tab") }
   expect tab.is_focused("Leaf width") and can_see_the_focus(tab, 533)
 }
+
+test "every slider and choice is in sight when it's tabbed to, from either side, in any window" {
+  set_time_limit(120s)
+  (width, height) = each((320, 256), (390, 700), (640, 400), (853, 533), (1280, 450))
+
+  // These are a shaping round, a naming round of several words, and Explore.
+  (rounds_done, label) = each((12, "Practise"), (13, "Practise"), (0, "Explore"))
+  tab = open_with([], rounds_done: rounds_done)
+  tab.resize(width, height)
+  tab.click(label)
+  stops = tab.count(css("input[type=range], fieldset"))
+  tab.focus(css("#dial-width, fieldset:first-child label:first-of-type input"))
+  for key in ["tab", "shift+tab"] {
+    for _ in 1..stops {
+      tab.press(key)
+      expect tab.count(css("input:focus")) == 1 and can_see_the_focus(tab, height)
+    }
+  }
+}
