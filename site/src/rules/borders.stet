@@ -14,6 +14,10 @@ pub table margin(dial: Dial) -> Int {
   :leaves => 0
 }
 
+// The claims about borders and near misses go by these margins, so the README's are written out.
+claim margin(:width) == 4 and margin(:widest) == 5 and margin(:depth) == 3
+claim margin(:teeth) == 10 and margin(:tip) == 10 and margin(:leaves) == 0
+
 // The eye judges a size by proportion, so a border between large sizes needs more room.
 fn clearance(dial: Dial, border: Int) -> Int {
   match dial {

@@ -108,6 +108,10 @@ pub fn gap_for(notebook: Notebook, term: Term) -> Gap? {
 }
 
 fn Gap.was_named_rightly(self, notebook: Notebook) -> Bool {
+  claim result == any it in notebook.usages {
+    it.sprig == @specimen.sprig and it.term.feature == @stray.term.feature and it.fits()
+  }
+
   sprig = @specimen.sprig
   notebook.usages.has(Usage { term: term_of(sprig, @stray.term.feature), sprig })
 }

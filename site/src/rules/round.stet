@@ -10,6 +10,19 @@ import ./sprig { Sprig }
 pub type Round = shaping(Shaping) | naming(Naming)
 
 pub fn Round.is_ready(self) -> Bool {
+  // A round can be checked once she has shaped a described feature, or named all that are asked.
+  claim result == match self {
+    :shaping(_) => any term: Term { gave(self, term) }
+    :naming(it) => every feature in it.features {
+      any term: Term { term.feature == feature and gave(self, term) }
+    }
+  }
+
+  // So a sprig that fits a described term is never turned away.
+  claim every term: Term {
+    if self is :shaping(it) and it.description.says(term) and term.covers(it.sprig) { result }
+  }
+
   match self {
     :shaping(round) => round.is_ready()
     :naming(round) => round.is_ready()
