@@ -158,8 +158,13 @@ pub fn Round.write_up(self, edit notebook: Notebook) {
         if gave(self, term) { not gap.settles(Usage { term, sprig: drawn(self) }) }
       }
 
-      prove if not gap.stray.term.covers(gap.specimen.sprig) {
-        rightly_names_outside(self, gap.stray.term)
+      // A plain misuse that goes has the name that she has just given.
+      prove every usage: Usage {
+        if gap.settles(usage) and usage.is_wide_miss() {
+          gave(self, usage.truth())
+            and usage.truth().covers(drawn(self))
+            and rightly_names_outside(self, usage.term)
+        }
       }
 
       gap.close(edit notebook)

@@ -34,8 +34,10 @@ pub fn next_round(notebook: Notebook, edit rng: Rng) -> Round {
   if notebook.rounds_done == 0 { return :shaping(Shaping(:jarrah, [:shape], 2)) }
 
   turn = notebook.rounds_done % 3
-  if turn == 2 and rng.choice(Term.all.filter_map(term => gap_for(notebook, term))) is some(gap) {
-    return :naming(Naming.of_gap(gap))
+  if turn == 2 {
+    gaps = Term.all.filter_map(term => gap_for(notebook, term))
+    prove gaps.is_empty() != has_a_gap
+    if rng.choice(gaps) is some(gap) { return :naming(Naming.of_gap(gap)) }
   }
 
   term = Term.all[
