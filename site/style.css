@@ -90,3 +90,9 @@ h1, h2, h3 { font-family: var(--font-heading); font-weight: 500; letter-spacing:
   .bench > .sheet { top: 0; width: min(100%, 62dvh); margin-inline: auto }
   .panel input { scroll-margin-top: calc(49dvh + 1.25rem) }
 }
+
+/* All five tabs fit across a phone. */
+@media (max-width: 28rem) {
+  .masthead [role=tablist] { flex: 1 1 100%; justify-content: space-between; gap: 0.25rem }
+  .masthead [role=tab] { font-size: clamp(0.8rem, 3.9vw, 1rem) }
+}

@@ -4,6 +4,7 @@ import widgets/tabs
 
 import ./screens/explore { Explore }
 import ./screens/glossary_page { GlossaryPage }
+import ./screens/key_page { KeyPage }
 import ./screens/meanings { Meanings }
 import ./screens/naming_round { NamingRound }
 import ./screens/shaping_round { ShapingRound }
@@ -16,6 +17,7 @@ claim before session.start_afresh() { dialog.confirm returned true }
 
 table Screen | label: Str {
   practise   | "Practise"
+  key        | "Key"
   meanings   | "Your meanings"
   glossary   | "Glossary"
   explore    | "Explore"
@@ -44,6 +46,7 @@ view Page() {
             :shaping(round) => <ShapingRound key={session.round_number} round={round}/>
             :naming(round) => <NamingRound key={session.round_number} round={round}/>
           }
+          :key => <KeyPage/>
           :meanings => <Meanings notebook={session.notebook} on.practise={@screen = :practise}/>
           :glossary => <GlossaryPage/>
           :explore => <Explore/>

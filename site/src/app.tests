@@ -96,10 +96,16 @@ test "every screen fits a small phone" {
     skip_round(tab)
   }
 
-  for screen in ["Your meanings", "Glossary", "Explore"] {
+  for screen in ["Key", "Your meanings", "Glossary", "Explore"] {
     tab.click(screen)
     expect not tab.overflows_horizontally(css("html"))
   }
+}
+
+test "every screen's tab is in sight on a phone" {
+  tab = open_tab("/")
+  tab.resize(each(320, 390, 450), 700)
+  expect not tab.overflows_horizontally(css("[role=tablist]"))
 }
 
 test "clicking about at random breaks nothing" {

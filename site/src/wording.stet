@@ -1,4 +1,4 @@
-// How the page puts dials, descriptions and findings into words.
+// How the page puts dials, descriptions, leads and findings into words.
 import ./rules/description { Description }
 import ./rules/glossary { Term }
 import ./rules/meaning { Finding }
@@ -53,6 +53,18 @@ pub fn sentence(description: Description) -> Text {
   if description.term_for(:tip) is some(term) { clauses.push("tips {term.name}") }
   joined = clauses.join("; ") + "."
   joined[..1].upper_ascii() + joined[1..]
+}
+
+// What a lead is about, which is its first word.
+pub table subject(feature: Feature) -> Str {
+  :shape or :arrangement => "Leaves"
+  :edge                  => "Edges"
+  :tip                   => "Tips"
+}
+
+// What comes before the word at this position, in a lead of `count` words.
+pub fn joint(at: Int, count: Int) -> Str {
+  if at == 0 { " " } else if at == count - 1 { " or " } else { ", " }
 }
 
 pub fn finding_in_brief(found: Finding) -> Text {

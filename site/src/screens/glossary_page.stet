@@ -1,9 +1,7 @@
 // The glossary, with the ranges that the rounds are marked by.
-import ../parts/pictures { FeaturePicture }
-import ../rules/borders { example, extremes }
-import ../rules/glossary { Term, stated, terms_for }
+import ../parts/entry { Entry }
+import ../rules/glossary { terms_for }
 import ../rules/sprig { Feature }
-import ../wording
 
 pub view GlossaryPage() {
   <div class="glossary">
@@ -16,27 +14,8 @@ pub view GlossaryPage() {
     for feature in Feature.all {
       <h3 class="eyebrow">{feature.label}</h3>
       <ul class="entries">
-        for term in terms_for(feature) { <Entry term={term}/> }
+        for term in terms_for(feature) { <li id="entry-{term.name}"><Entry term={term}/></li> }
       </ul>
     }
   </div>
-}
-
-view Entry(term: Term) {
-  (least, most) = extremes(term)
-
-  <li id="entry-{term.name}">
-    <div class="range">
-      if least != most {
-        <div class="extreme"><FeaturePicture sprig={least} feature={term.feature}/></div>
-      }
-      <div class="typical"><FeaturePicture sprig={example(term)} feature={term.feature}/></div>
-      if least != most {
-        <div class="extreme"><FeaturePicture sprig={most} feature={term.feature}/></div>
-      }
-    </div>
-    <dfn>{term.name}</dfn>
-    <p>{term.meaning}</p>
-    for dial in term.dials() { <small>{wording.range(dial, stated(term, dial))}</small> }
-  </li>
 }
