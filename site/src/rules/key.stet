@@ -62,7 +62,9 @@ pub fn Lead.goes_to(self) -> Place { printed(@couplet, @side).1 }
 
 pub fn Lead.feature(self) -> Feature { @words()[0].feature }
 
-pub fn Lead.describes(self, plant: Plant) -> Bool { @words().any(word => plant.shows(word)) }
+pub fn Lead.fits(self, sprig: Sprig) -> Bool { @words().any(word => word.covers(sprig)) }
+
+fn Lead.describes(self, plant: Plant) -> Bool { @words().any(word => plant.shows(word)) }
 
 // The right way to a plant. These are worked out at build time, so the claims can go through them.
 pub fn way_to(plant: Plant) -> List<Lead> { ways[Int(plant)] }

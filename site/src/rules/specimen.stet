@@ -42,12 +42,22 @@ pub proof fn forgives_a_misjudgment(specimen: Specimen, seen: Sprig, feature: Fe
 // A sprig of this plant. It differs each time, so that there's no one picture to memorise, but it
 // strays at most halfway from the glossary's example, so that it still looks like a real leaf.
 pub fn Specimen.pick(plant: Plant, edit rng: Rng) -> Specimen {
+  claim every feature: Feature { term_of(result.sprig, feature) == plant.term_for(feature) }
+
   var sprig = Sprig {}
-  for dial in Dial.all {
+  for at, dial in Dial.all {
+    invariant every done in Dial.all[..at] {
+      heartland(plant.term_for(done.feature), done).has(sprig.at(done))
+    }
+
     term = plant.term_for(dial.feature)
     range = heartland(term, dial)
     sprig = sprig.turned(dial, (example(term).at(dial) + rng.between(range.low, range.high)) / 2)
   }
 
+  proof is_in_heartland(plant.shape, sprig)
+  proof is_in_heartland(plant.edge, sprig)
+  proof is_in_heartland(plant.tip, sprig)
+  proof is_in_heartland(plant.arrangement, sprig)
   Specimen.near(sprig)
 }
