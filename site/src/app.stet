@@ -46,7 +46,7 @@ view Page() {
             :shaping(round) => <ShapingRound key={session.round_number} round={round}/>
             :naming(round) => <NamingRound key={session.round_number} round={round}/>
           }
-          :key => <KeyPage/>
+          :key => <KeyPage notebook={session.notebook}/>
           :meanings => <Meanings notebook={session.notebook} on.practise={@screen = :practise}/>
           :glossary => <GlossaryPage/>
           :explore => <Explore/>

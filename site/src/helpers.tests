@@ -4,6 +4,7 @@ import test_tabs { BrowserTab, css, open_blank_tab }
 
 import ./drawing/curve { point }
 import ./rules/notebook { Notebook, Usage }
+import ./rules/plants { Plant }
 import ./rules/sprig { Sprig }
 
 // The sprig on the sheet, read back from the measurements that a screen reader is given.
@@ -36,9 +37,9 @@ pub fn saved_notebook(tab: BrowserTab) -> Notebook {
 }
 
 // Opens the page for someone who has already played.
-pub fn open_with(usages: [Usage], rounds_done: Size = 6) -> BrowserTab {
+pub fn open_with(usages: [Usage], rounds_done: Size = 6, ticked: [Plant] = []) -> BrowserTab {
   tab = open_blank_tab()
-  tab.store(:local, "notebook", json.encode(Notebook { usages, rounds_done }))
+  tab.store(:local, "notebook", json.encode(Notebook { usages, rounds_done, ticked }))
   tab.visit("/")
   tab
 }

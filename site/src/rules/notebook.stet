@@ -1,8 +1,10 @@
-// The notebook is the evidence for what the learner thinks each term covers. It's all that's saved.
+// The notebook is the evidence for what the learner thinks each term covers, and the plants that
+// she has keyed out. It's all that's saved.
 import json { Json }
 
 import ./borders { margin }
 import ./glossary { Term, stated, term_of }
+import ./plants { Plant }
 import ./sprig { Dial, Sprig }
 
 // Only her latest uses of a term are kept, so that an old mistake doesn't follow her for ever.
@@ -44,6 +46,8 @@ pub data Notebook {
   // From the oldest to the newest.
   usages: List<Usage> = [],
   rounds_done: Size = 0,
+  // The plants whose latest checked key round was right.
+  ticked: List<Plant> = [],
 }
 
 Notebook is Json
@@ -54,6 +58,23 @@ pub fn Notebook.usages_of(self, term: Term) -> List<Usage> {
   }
 
   @usages.filter(it => it.term == term)
+}
+
+pub fn Notebook.set_tick(edit self, plant: Plant, is_ticked: Bool) {
+  claim every other: Plant {
+    @ticked.has(other) == if other == plant { is_ticked } else { old @ticked.has(other) }
+  }
+
+  claim @usages == old @usages and @rounds_done == old @rounds_done
+
+  @ticked.retain(other => other != plant)
+  if is_ticked { @ticked.push(plant) }
+}
+
+pub fn Notebook.unticked(self) -> List<Plant> {
+  claim every plant: Plant { result.has(plant) != @ticked.has(plant) }
+
+  Plant.all.filter(plant => not @ticked.has(plant))
 }
 
 pub fn Notebook.record(edit self, usage: Usage) {
@@ -117,4 +138,12 @@ test "a saved notebook with too many uses of a term is brought back to its lates
 
   notebook.record(Usage { term: :ovate, sprig: Sprig { width: 17 } })
   expect notebook.usages.map(it => it.sprig.width) == [13, 14, 15, 16, 17]
+}
+
+test "a plant has one tick however often it's keyed out, and loses only its own" {
+  var notebook = Notebook {}
+  for plant in [Plant.jarrah, :moort, :jarrah] { notebook.set_tick(plant, true) }
+  expect notebook.ticked == [:moort, :jarrah]
+  notebook.set_tick(:jarrah, false)
+  expect notebook.ticked == [:moort] and notebook.unticked().size == 19
 }

@@ -1,5 +1,7 @@
 // The Western Australian plants that the descriptions are taken from. Real leaves vary, so each row
 // is one common form of the plant, in this glossary's words.
+import json { Json }
+
 import ./description { Description }
 import ./glossary { Term }
 import ./sprig { Feature }
@@ -27,6 +29,8 @@ pub table Plant | common_name: Str | latin_name: Str | shape: Term | edge: Term 
   storksbill   | "Native storksbill"       | "Pelargonium littorale"  | :ovate        | :crenate | :obtuse     | :opposite
   karri_oak    | "Karri oak"               | "Chorilaena quercifolia" | :ovate        | :lobed   | :obtuse     | :alternate
 }
+
+Plant is Json
 
 pub fn Plant.term_for(self, feature: Feature) -> Term {
   claim result.feature == feature

@@ -1,5 +1,7 @@
 .key { display: grid; gap: 0.6rem; max-width: 50rem; margin-inline: auto }
-h2 { font-size: 1.8rem }
+header { display: flex; flex-wrap: wrap; align-items: center; gap: 0.5rem 1rem }
+h2 { flex: 1 1 auto; font-size: 1.8rem }
+.tally { color: var(--primary-text); font-weight: 600 }
 .caution { padding-left: 0.7rem; border-left: 3px solid var(--stray) }
 
 .couplets {
@@ -25,6 +27,8 @@ li + li { border-top: 1px solid var(--rule) }
 .goes-to { text-align: end }
 b.goes-to { color: var(--stem) }
 .goes-to i { color: var(--muted-foreground); font-size: 0.95rem }
+.tick { margin-right: 0.3rem }
+.tick, .ticked .plant { color: var(--primary-text) }
 
 .looked-up { display: grid; gap: 1rem }
 

@@ -1,16 +1,23 @@
 // The key, set out as a flora would.
+import icons { Icon }
 import widgets/dialog
 
 import ../parts/entry { Entry }
 import ../rules/glossary { Term }
 import ../rules/key { Lead, couplets, leads_of }
+import ../rules/notebook { Notebook }
+import ../rules/plants { Plant }
 import ../wording
 
-pub view KeyPage() {
+pub view KeyPage(notebook: Notebook) {
   var looked_up: Term? = none
+  live ticked_count = Plant.all.size - notebook.unticked().size
 
   <div class="key">
-    <h2>"Key to the twenty plants"</h2>
+    <header>
+      <h2>"Key to the twenty plants"</h2>
+      <p class="tally">"{@ticked_count} of {Plant.all.size} keyed out"</p>
+    </header>
     <p class="muted">
       "Start at 1. Take the lead that fits your sprig, and go where it says. Choose any word to see its picture and ranges."
     </p>
@@ -20,7 +27,7 @@ pub view KeyPage() {
         <li id="couplet-{couplet}">
           <b class="couplet-number">{couplet}</b>
           for lead in leads_of(couplet) key lead.side {
-            <PrintedLead lead={lead} on.look_up={@looked_up = value}/>
+            <PrintedLead lead={lead} ticked={notebook.ticked} on.look_up={@looked_up = value}/>
           }
         </li>
       }
@@ -37,7 +44,7 @@ pub view KeyPage() {
   </div>
 }
 
-view PrintedLead(lead: Lead, on.look_up: Term) {
+view PrintedLead(lead: Lead, ticked: [Plant], on.look_up: Term) {
   <p class="lead">
     <span class="wording">
       {wording.subject(lead.feature())}
@@ -48,7 +55,10 @@ view PrintedLead(lead: Lead, on.look_up: Term) {
     </span>
     match lead.goes_to() {
       :couplet(next) => <b class="goes-to"><span class="sr-only">"go to "</span>{next}</b>
-      :plant(plant) => <span class="goes-to">
+      :plant(plant) => <span class="goes-to" class.ticked={ticked.has(plant)}>
+        if ticked.has(plant) {
+          <span class="tick" role="img" aria-label="Keyed out"><Icon name={icons.check}/></span>
+        }
         <b class="plant">{plant.common_name}</b> " " <i>{plant.latin_name}</i>
       </span>
     }

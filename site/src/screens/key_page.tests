@@ -1,7 +1,7 @@
 import test_tabs { BrowserTab, css, open_tab }
 
 import ../drawing/leaf
-import ../rules/plants { Plant }
+import ../helpers { open_with }
 import ../rules/sprig { Sprig }
 
 with test_tabs
@@ -58,4 +58,17 @@ test "looking a word up by keyboard, far down a phone's screen, doesn't lose her
 
   tab.press("escape")
   expect tab.count(css("dialog")) == 0 and tab.is_focused(word) and tab.bounding_box(word) == place
+}
+
+test "a new visitor has no ticks" {
+  tab = open_key()
+  expect tab.texts(css(".tally")) == ["0 of 20 keyed out"] and tab.count(css(".tick")) == 0
+}
+
+test "the plants that she has keyed out are ticked, and each is counted once" {
+  tab = open_with([], ticked: [:moort, :jarrah, :chittick, :moort])
+  tab.click("Key")
+  expect tab.texts(css(".tally")) == ["3 of 20 keyed out"]
+  expect tab.texts(css(".ticked .plant")) == ["Jarrah", "Moort", "Chittick"]
+  expect tab.count(css(".ticked .tick")) == 3 and tab.count(css(".tick")) == 3
 }
