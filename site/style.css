@@ -79,7 +79,7 @@ h1, h2, h3 { font-family: var(--font-heading); font-weight: 500; letter-spacing:
 .actions button { min-height: 2.75rem; padding-inline: 1.5rem }
 
 /* A control that's tabbed to is scrolled clear of the buttons, and on a narrow screen of the sheet. */
-.panel input { scroll-margin-bottom: 4.25rem }
+.panel input, #couplet, #couplet button, .trail button { scroll-margin-bottom: 4.25rem }
 
 /* On a narrow screen the sheet stays in view while the controls scroll under it. */
 @media (max-width: 54rem) {
@@ -88,7 +88,7 @@ h1, h2, h3 { font-family: var(--font-heading); font-weight: 500; letter-spacing:
   .bench { display: flex; flex-direction: column; align-items: stretch; gap: 1rem }
   .bench > header h2 { font-size: 1.4rem }
   .bench > .sheet { top: 0; width: min(100%, 62dvh); margin-inline: auto }
-  .panel input { scroll-margin-top: calc(49dvh + 1.25rem) }
+  .panel input, #couplet, #couplet button, .trail button { scroll-margin-top: calc(49dvh + 1.25rem) }
 }
 
 /* All five tabs fit across a phone. */

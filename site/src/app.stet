@@ -5,6 +5,7 @@ import widgets/tabs
 import ./screens/explore { Explore }
 import ./screens/glossary_page { GlossaryPage }
 import ./screens/key_page { KeyPage }
+import ./screens/key_round { KeyRound }
 import ./screens/meanings { Meanings }
 import ./screens/naming_round { NamingRound }
 import ./screens/shaping_round { ShapingRound }
@@ -45,8 +46,9 @@ view Page() {
           :practise => match session.round {
             :shaping(round) => <ShapingRound key={session.round_number} round={round}/>
             :naming(round) => <NamingRound key={session.round_number} round={round}/>
+            :keying(round) => <KeyRound key={session.round_number} round={round}/>
           }
-          :key => <KeyPage notebook={session.notebook}/>
+          :key => <KeyPage notebook={session.notebook} on.practise={@screen = :practise}/>
           :meanings => <Meanings notebook={session.notebook} on.practise={@screen = :practise}/>
           :glossary => <GlossaryPage/>
           :explore => <Explore/>

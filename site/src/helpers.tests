@@ -9,7 +9,7 @@ import ./rules/sprig { Sprig }
 
 // The sprig on the sheet, read back from the measurements that a screen reader is given.
 pub fn sprig_shown(tab: BrowserTab) -> Sprig {
-  label = tab.attribute(css(".sheet"), "aria-label") else panic("the sheet has no label")
+  label = tab.attribute(css(".bench > .sheet"), "aria-label") else panic("the sheet has no label")
   numbers = label.split(';').list().map(part => first_number(part))
   Sprig {
     width: numbers[0],

@@ -1,9 +1,10 @@
 // The state of the drill: the learner's notebook, and the round that's on the bench.
-import random
+import random { Rng }
 import storage
 
 import ./rules/gap { Gap }
 import ./rules/glossary { Term }
+import ./rules/key { Side }
 import ./rules/naming { Naming }
 import ./rules/notebook { Notebook }
 import ./rules/round { Round }
@@ -20,8 +21,10 @@ pub var round_number = @notebook.rounds_done + 1
 pub var round = deal()
 pub var stage = Stage.open
 
+fn fresh_rng() -> Rng { random.new(Random.below(1_000_000_000)) }
+
 fn deal() -> Round {
-  var rng = random.new(Random.below(1_000_000_000))
+  var rng = fresh_rng()
   tutor.next_round(@notebook, edit rng)
 }
 
@@ -33,6 +36,19 @@ pub fn reshape(sprig: Sprig) {
 pub fn choose(term: Term) {
   if @stage != :open { return }
   if edit @round is :naming(naming) { naming.choose(term) }
+}
+
+// The lead that she pressed goes away, so the focus moves to whatever takes its place.
+pub fn follow(side: Side) {
+  if @stage != :open { return }
+  if edit @round is :keying(keying) { keying.follow(side) }
+  Window.focus("couplet")
+}
+
+pub fn go_back() {
+  if @stage != :open { return }
+  if edit @round is :keying(keying) { keying.go_back() }
+  Window.focus("couplet")
 }
 
 pub fn check() {
@@ -60,6 +76,11 @@ fn finish(ending: Stage) {
 pub fn next_round() { begin(deal()) }
 
 pub fn try_gap(gap: Gap) { begin(:naming(Naming.of_gap(gap))) }
+
+pub fn key_out_a_sprig() {
+  var rng = fresh_rng()
+  begin(:keying(tutor.key_round(@notebook, edit rng)))
+}
 
 pub fn start_afresh() {
   @saved.set(Notebook {})

@@ -1,6 +1,7 @@
 // How the page puts dials, descriptions, leads and findings into words.
 import ./rules/description { Description }
 import ./rules/glossary { Term }
+import ./rules/key { Lead }
 import ./rules/meaning { Finding }
 import ./rules/span { Span, span }
 import ./rules/sprig { Dial, Feature }
@@ -67,6 +68,14 @@ pub fn joint(at: Int, count: Int) -> Str {
   if at == 0 { " " } else if at == count - 1 { " or " } else { ", " }
 }
 
+pub fn lead(printed: Lead) -> Text {
+  words = printed.words()
+  var text = Text(subject(printed.feature()))
+  for at, word in words { text.add("{joint(at, words.size)}{word.name}") }
+
+  text
+}
+
 pub fn finding_in_brief(found: Finding) -> Text {
   match found {
     :untried => "no evidence yet"
@@ -96,6 +105,9 @@ expect sentence(Description.of([:acute])) == "Tips acute."
 
 expect sentence(Description.of([:acute, :ovate, :serrate, :opposite]))
   == "Leaves opposite, ovate; edges serrate; tips acute."
+
+expect lead(Lead { couplet: 1, side: :first }) == "Leaves alternate"
+expect lead(Lead { couplet: 2, side: :second }) == "Edges dentate, serrate or lobed"
 
 expect reading(:leaves, 1) == "1 leaf at a node"
 expect range(:width, span(13, 33)) == "13–33% as wide as long"

@@ -1,21 +1,25 @@
-// The two kinds of round, and what each one shows about the learner.
+// The kinds of round, and what each one shows about the learner.
 import ./description { Description }
 import ./gap { Gap }
 import ./glossary { Term, term_of }
+import ./keying { Keying }
 import ./naming { Naming }
 import ./notebook { Notebook, Usage, filters_word_by_word, latest_five }
+import ./plants { Plant }
 import ./shaping { Shaping }
 import ./sprig { Sprig }
 
-pub type Round = shaping(Shaping) | naming(Naming)
+pub type Round = shaping(Shaping) | naming(Naming) | keying(Keying)
 
 pub fn Round.is_ready(self) -> Bool {
-  // A round can be checked once she has shaped a described feature, or named all that are asked.
+  // A round can be checked once she has shaped a described feature, named all that are asked, or
+  // reached a plant.
   claim result == match self {
     :shaping(_) => any term: Term { gave(self, term) }
     :naming(it) => every feature in it.features {
       any term: Term { term.feature == feature and gave(self, term) }
     }
+    :keying(it) => it.taken.last() is some(lead) and lead.goes_to() is :plant(_)
   }
 
   // So a sprig that fits a described term is never turned away.
@@ -26,22 +30,26 @@ pub fn Round.is_ready(self) -> Bool {
   match self {
     :shaping(round) => round.is_ready()
     :naming(round) => round.is_ready()
+    :keying(round) => round.is_ready()
   }
 }
 
-// The terms that are marked: the page's in a shaping round, and hers in a naming round.
+// The terms that are marked: the page's in a shaping round, and hers in the others.
 spec fn marked(round: Round) -> Description {
   match round {
     :shaping(it) => it.description
     :naming(it) => it.answer
+    :keying(it) => if it.misused_word() is some(word) { Description.of([word]) } else { Description.empty() }
   }
 }
 
-// Whether she gave this word: by shaping its feature to fit it, or by choosing it as a name.
+// Whether she gave this word: by shaping its feature to fit it, by choosing it as a name, or by
+// first going wrong at a lead that has no other.
 spec fn gave(round: Round, term: Term) -> Bool {
   match round {
     :shaping(it) => it.description.says(term) and it.has_shaped(term.feature)
     :naming(it) => it.answer.says(term)
+    :keying(it) => it.misused_word() == term
   }
 }
 
@@ -50,6 +58,7 @@ spec fn drawn(round: Round) -> Sprig {
   match round {
     :shaping(it) => it.sprig
     :naming(it) => it.sprig()
+    :keying(it) => it.specimen.sprig
   }
 }
 
@@ -69,6 +78,10 @@ fn Round.usages(self) -> List<Usage> {
       .filter(term => round.has_shaped(term.feature))
       .map(term => Usage { term, sprig: round.sprig })
     :naming(round) => round.answer.terms().map(term => Usage { term, sprig: round.sprig() })
+    :keying(round) => match round.misused_word() {
+      some(term) => [Usage { term, sprig: round.specimen.sprig }]
+      none => []
+    }
   }
 }
 
@@ -105,6 +118,14 @@ pub fn Round.write_up(self, edit notebook: Notebook) {
 
   claim notebook.rounds_done == old notebook.rounds_done
 
+  // Only a key round changes a tick, and only that of the plant that it drew.
+  claim every plant: Plant {
+    notebook.ticked.has(plant) == match self {
+      :keying(it) if it.plant == plant => it.place() == :plant(plant)
+      else => (old notebook).ticked.has(plant)
+    }
+  }
+
   // No word that she gave goes missing, whatever is cleared.
   claim every term: Term {
     if gave(self, term) { notebook.usages.has(Usage { term, sprig: drawn(self) }) }
@@ -132,6 +153,7 @@ pub fn Round.write_up(self, edit notebook: Notebook) {
   }
 
   @note_answer(edit notebook)
+  if self is :keying(round) { notebook.set_tick(round.plant, round.is_right()) }
 
   // Noting her answer adds each word, and drops only a use that now has five newer ones.
   spec written = notebook

@@ -3,6 +3,7 @@ import random { Rng }
 
 import ./gap { gap_for }
 import ./glossary { Term }
+import ./keying { Keying }
 import ./meaning { Finding, finding }
 import ./naming { Naming }
 import ./notebook { Notebook }
@@ -51,6 +52,18 @@ pub fn next_round(notebook: Notebook, edit rng: Rng) -> Round {
   } else {
     :naming(Naming.of_plant(plant, Specimen.pick(plant, edit rng), features))
   }
+}
+
+pub fn key_round(notebook: Notebook, edit rng: Rng) -> Keying {
+  // It draws a ticked plant only once they all are, and starts at the top of the key.
+  claim if notebook.ticked.has(result.plant) {
+    every plant: Plant { notebook.ticked.has(plant) }
+  }
+
+  claim result.taken.is_empty()
+
+  plant = rng.choice(notebook.unticked()) else Plant.all[rng.below(Plant.all.size)]
+  Keying(plant, edit rng)
 }
 
 // How likely a term is to come up, compared with the others.

@@ -1,5 +1,6 @@
 import ./borders { example }
 import ./glossary { stated, term_of, terms_for }
+import ./key { leads_of }
 import ./notebook { Usage }
 import ./span { Span, span }
 import ./sprig { Dial, Sprig }
@@ -13,6 +14,7 @@ fn words_in(round: Round) -> Int {
   match round {
     :shaping(it) => it.description.terms().size
     :naming(it) => it.features.size
+    :keying(_) => panic("a key round has no set number of words")
   }
 }
 
@@ -39,6 +41,26 @@ test "the one word that she hasn't tried comes up more than its share" {
   expect 28 <= asked <= 56
 }
 
+test "a key round draws any of the unticked plants, and any plant at all once there are none" {
+  cases: List<List<Plant>> = [Plant.all, [:moort], [:jarrah, :karri_oak], []]
+  for unticked in cases {
+    notebook = Notebook { ticked: Plant.all.filter(plant => not unticked.has(plant)) }
+    var rng = random.new(1), drawn = Set<Plant>()
+    for _ in 0..300 { drawn.add(key_round(notebook, edit rng).plant) }
+
+    expect drawn == if unticked.is_empty() { Set.of(Plant.all) } else { Set.of(unticked) }
+  }
+}
+
+// Keys out the sprig as someone who has this name for each feature. Where neither lead has it, she
+// takes the second.
+fn key_out(edit round: Keying, name: fn(Feature) -> Term) {
+  while round.place() is :couplet(couplet) {
+    first = leads_of(couplet)[0]
+    round.follow(if first.words().has(name(first.feature())) { :first } else { :second })
+  }
+}
+
 // Plays rounds as someone who takes each term to mean `belief(term)`, which has to be its own
 // inverse.
 fn play(edit notebook: Notebook, edit rng: Rng, rounds: Int, belief: fn(Term) -> Term) {
@@ -49,6 +71,10 @@ fn play(edit notebook: Notebook, edit rng: Rng, rounds: Int, belief: fn(Term) ->
         it.sprig = it.sprig.grafted(term.feature, example(belief(term)))
       }
       :naming(it) => for feature in Feature.all { it.choose(belief(term_of(it.sprig(), feature))) }
+      :keying(it) => {
+        sprig = it.specimen.sprig
+        key_out(edit it, feature => belief(term_of(sprig, feature)))
+      }
     }
 
     round.write_up(edit notebook)
@@ -102,6 +128,10 @@ test "someone who goes on swapping two words loses no plain misuse, but by five 
       :naming(it) => for feature in Feature.all {
         it.choose(swapping(one, other, term_of(it.sprig(), feature)))
       }
+      :keying(it) => {
+        sprig = it.specimen.sprig
+        key_out(edit it, feature => swapping(one, other, term_of(sprig, feature)))
+      }
     }
 
     before = [one, other].map(term => notebook.usages_of(term))
@@ -138,6 +168,13 @@ fn answer_stretching(edit round: Round, term: Term, limit: Sprig, edit rng: Rng)
 
       if dials.all(dial => stretch(term, limit, dial).has(it.sprig().at(dial))) { it.choose(term) }
     }
+    :keying(it) => {
+      sprig = it.specimen.sprig
+      is_hers = dials.all(dial => stretch(term, limit, dial).has(sprig.at(dial)))
+      key_out(edit it, feature => {
+        if is_hers and feature == term.feature { term } else { term_of(sprig, feature) }
+      })
+    }
   }
 }
 
@@ -167,6 +204,7 @@ test "a plain misuse goes only by a right answer outside the word, or by five ne
     has_used_it = match round {
       :shaping(it) => it.description.says(term)
       :naming(it) => it.answer.says(term)
+      :keying(it) => it.misused_word() == term
     }
 
     for at, usage in before {

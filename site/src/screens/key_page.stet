@@ -7,9 +7,10 @@ import ../rules/glossary { Term }
 import ../rules/key { Lead, couplets, leads_of }
 import ../rules/notebook { Notebook }
 import ../rules/plants { Plant }
+import ../session
 import ../wording
 
-pub view KeyPage(notebook: Notebook) {
+pub view KeyPage(notebook: Notebook, on.practise) {
   var looked_up: Term? = none
   live ticked_count = Plant.all.size - notebook.unticked().size
 
@@ -17,6 +18,15 @@ pub view KeyPage(notebook: Notebook) {
     <header>
       <h2>"Key to the twenty plants"</h2>
       <p class="tally">"{@ticked_count} of {Plant.all.size} keyed out"</p>
+      <button
+        class="primary"
+        on.click={
+          session.key_out_a_sprig()
+          on.practise()
+        }
+      >
+        "Key out a sprig"
+      </button>
     </header>
     <p class="muted">
       "Start at 1. Take the lead that fits your sprig, and go where it says. Choose any word to see its picture and ranges."
