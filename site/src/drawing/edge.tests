@@ -24,6 +24,7 @@ test "every plant's edge looks like its word" (seed: u32) {
   var rng = random.new(seed)
   for plant in Plant.all {
     expect looks_like_its_word(Specimen.pick(plant, edit rng).sprig)
+    expect looks_like_its_word(Specimen.typical(plant).sprig)
   }
 }
 

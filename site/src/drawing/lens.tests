@@ -39,8 +39,9 @@ test "the sharpest and bluntest of each look like their word on the most awkward
 test "every plant's tip looks like its word, whichever of the five that is" (seed: u32) {
   var rng = random.new(seed)
   for plant in Plant.all {
-    sprig = Specimen.pick(plant, edit rng).sprig
-    expect looks_like(term_of(sprig, :tip), sprig)
+    for sprig in [Specimen.pick(plant, edit rng).sprig, Specimen.typical(plant).sprig] {
+      expect looks_like(term_of(sprig, :tip), sprig)
+    }
   }
 }
 

@@ -2,10 +2,10 @@
 import icons { Icon }
 
 import ../rules/borders { example }
-import ../rules/glossary { Term, stated }
+import ../rules/glossary { Term, stated, term_of }
 import ../rules/meaning { finding }
 import ../rules/span { Span }
-import ../rules/sprig { Dial, Sprig }
+import ../rules/sprig { Dial, Feature, Sprig }
 import ../session
 import ../wording
 import ./pictures { FeaturePicture }
@@ -32,6 +32,13 @@ pub view Lesson(term: Term, tone: Tone, children: view()) {
       <p class="pattern">{wording.finding_in_full(term, @found)}</p>
     }
   </li>
+}
+
+// The word that she should have used.
+pub view RightName(sprig: Sprig, feature: Feature) {
+  truth = term_of(sprig, feature)
+
+  <p class="remark">"This sprig is " <i>{truth.name}</i> " ({truth.meaning})."</p>
 }
 
 // Where a sprig stands against a term's ranges, beside the glossary's picture of that term.

@@ -39,6 +39,11 @@ pub proof fn forgives_a_misjudgment(specimen: Specimen, seen: Sprig, feature: Fe
   claim term_of(seen, feature) == term_of(specimen.sprig, feature)
 }
 
+// The plant at its most typical, with the glossary's example of each of its words.
+pub fn Specimen.typical(plant: Plant) -> Specimen {
+  Specimen.near(Sprig.from_dials(dial => example(plant.term_for(dial.feature)).at(dial)))
+}
+
 // A sprig of this plant. It differs each time, so that there's no one picture to memorise, but it
 // strays at most halfway from the glossary's example, so that it still looks like a real leaf.
 pub fn Specimen.pick(plant: Plant, edit rng: Rng) -> Specimen {

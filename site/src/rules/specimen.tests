@@ -16,3 +16,8 @@ test "a plant's specimen has that plant's terms" (plant: Plant, seed: u32) {
   sprig = Specimen.pick(plant, edit rng).sprig
   for feature in Feature.all { expect term_of(sprig, feature) == plant.term_for(feature) }
 }
+
+test "so does its most typical one" (plant: Plant) {
+  sprig = Specimen.typical(plant).sprig
+  for feature in Feature.all { expect term_of(sprig, feature) == plant.term_for(feature) }
+}

@@ -2,10 +2,12 @@
 import icons { Icon }
 
 import ../parts/actions { Actions }
+import ../parts/lesson { Comparison, Lesson, RightName }
 import ../parts/sheet { Sheet }
 import ../rules/key { Lead, Place, leads_of, way_to }
 import ../rules/keying { Keying }
 import ../rules/plants { Plant }
+import ../rules/specimen { Specimen }
 import ../session
 import ../wording
 
@@ -29,7 +31,8 @@ pub view KeyRound(round: Keying) {
           <Choice place={round.place()}/>
           <Trail taken={round.taken}/>
         }
-        :checked | :shown => <Answer plant={round.plant}/>
+        :checked => <Marks round={round}/>
+        :shown => <Answer plant={round.plant}/>
       }
       <Actions is_ready={round.is_ready()}/>
     </div>
@@ -70,16 +73,63 @@ view Trail(taken: [Lead]) {
   </section>
 }
 
-view Way(leads: [Lead]) {
+view Way(leads: [Lead], wrong: Lead? = none) {
   <ol class="way">
     for lead in leads key lead {
-      <li><b>{lead.couplet}</b> " " <span>{wording.lead(lead)}</span></li>
+      <li class.wrong={lead == wrong}>
+        <b>{lead.couplet}</b> " " <span class="wording">{wording.lead(lead)}</span>
+        if lead == wrong {
+          <span class="cross" role="img" aria-label="Wrong"><Icon name={icons.x}/></span>
+        }
+      </li>
     }
   </ol>
 }
 
+view Marks(round: Keying) {
+  <p id="verdict" class="verdict" role="status">
+    if round.is_right() {
+      "That's right: this is {round.plant.common_name}."
+    } else {
+      "That's not the plant: this is {round.plant.common_name}."
+    }
+  </p>
+  if round.first_wrong_lead() is some(wrong) { <Mistake round={round} wrong={wrong}/> }
+  <RightWay plant={round.plant}/>
+  if not round.is_right() and round.place() is :plant(reached) {
+    <section class="reached">
+      <h3>"You reached " <PlantName plant={reached}/></h3>
+      <Sheet sprig={Specimen.typical(reached).sprig}/>
+    </section>
+  }
+}
+
+// A lead of one word gets that word's card, as in a naming round.
+view Mistake(round: Keying, wrong: Lead) {
+  live sprig = round.specimen.sprig
+
+  <section class="her-way">
+    <h3>"Your way"</h3>
+    <Way leads={round.taken} wrong={wrong}/>
+    if round.misused_word() is some(word) {
+      <ul class="lessons">
+        <Lesson term={word} tone={:wrong}>
+          <RightName sprig={@sprig} feature={word.feature}/>
+          <Comparison term={word} sprig={@sprig} whose="this one"/>
+        </Lesson>
+      </ul>
+    } else {
+      <RightName sprig={@sprig} feature={wrong.feature()}/>
+    }
+  </section>
+}
+
 view Answer(plant: Plant) {
   <p id="verdict" class="verdict" role="status">"This is {plant.common_name}."</p>
+  <RightWay plant={plant}/>
+}
+
+view RightWay(plant: Plant) {
   <section class="right-way">
     <h3>"The right way to {plant.common_name}"</h3>
     <Way leads={way_to(plant)}/>

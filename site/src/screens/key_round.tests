@@ -1,10 +1,11 @@
 import json
 import test_tabs { BrowserTab, css, open_blank_tab, open_tab }
 
+import ../drawing/leaf
 import ../helpers { open_with, saved_notebook, skip_round, sprig_shown }
 import ../rules/glossary { term_of }
 import ../rules/notebook { Notebook, Usage }
-import ../rules/sprig { Feature }
+import ../rules/sprig { Feature, Sprig }
 
 with test_tabs
 
@@ -74,6 +75,9 @@ test "she can go back from a wrong lead, and keying out Jarrah ticks it and note
   expect tab.texts(css(".trail li span")) == to_jarrah
   expect tab.texts(css("#place")) == ["You've reached Jarrah, Eucalyptus marginata"]
   tab.click("Check")
+  expect tab.is_visible("That's right: this is Jarrah.")
+  expect tab.texts(css(".right-way .wording")) == to_jarrah
+  expect tab.count(css(".wrong, .reached")) == 0
   expect saved_notebook(tab) == Notebook { rounds_done: 7, ticked: [:jarrah] }
 
   expect tally(tab) == "1 of 20 keyed out"
@@ -126,4 +130,122 @@ test "a double click takes one lead" {
   tab = open_key_round(:jarrah)
   tab.double_click("Leaves alternate")
   expect tab.texts(css(".trail li span")) == ["Leaves alternate"]
+}
+
+test "only the first wrong lead is marked, and its one word is noted for the sprig" {
+  tab = open_key_round(:rice_flower)
+  sprig = sprig_shown(tab)
+  follow(tab, to_karri_oak)
+  tab.click("Check")
+  expect tab.is_visible("That's not the plant: this is Coastal rice flower.")
+  expect tab.texts(css(".her-way .wording")) == to_karri_oak
+  expect tab.texts(css(".way .wrong")) == ["1 Leaves alternate"] and tab.count(css(".cross")) == 1
+  expect tab.texts(css(".remark"))
+    == ["This sprig is opposite (in pairs, facing each other across the stem)."]
+  expect tab.texts(css(".right-way li")) == [
+    "1 Leaves opposite or whorled",
+    "13 Leaves opposite",
+    "14 Edges entire",
+    "15 Leaves elliptic",
+  ]
+
+  expect saved_notebook(tab)
+    == Notebook { usages: [Usage { term: :alternate, sprig }], rounds_done: 7 }
+  tab.click("Your meanings")
+  expect tab.texts(css("#word-alternate small")) == ["used for opposite"]
+
+  tab.click("Practise")
+  tab.click("Next sprig")
+  skip_round(tab)
+  expect tab.texts(css(".eyebrow")) == ["Round 9 · Between two meanings"]
+  tab.click("I don't know")
+  expect tab.is_visible("It lies between your alternate and the glossary's.")
+}
+
+test "a first wrong lead of several words is marked, and notes nothing" {
+  tab = open_key_round(:marri)
+  follow(tab, to_karri_oak)
+  tab.click("Check")
+  expect tab.texts(css(".wrong")) == ["2 Edges dentate, serrate or lobed"]
+  expect tab.texts(css(".remark")) == ["This sprig is entire (smooth, with no teeth to speak of)."]
+  expect saved_notebook(tab) == Notebook { rounds_done: 7 }
+}
+
+test "a wrong answer draws the plant that she reached, and unticks only the one that was drawn" {
+  tab = open_key_round(:parrot_bush, ticked: Plant.all)
+  sprig = sprig_shown(tab)
+  follow(tab, to_moort)
+  expect tab.count(css(".sheet")) == 1
+  tab.click("Check")
+  expect tab.texts(css(".reached h3")) == ["You reached Moort, Eucalyptus platypus"]
+  expect tab.attribute(css(".reached .one-leaf .blade"), "d")
+    == leaf.outline_path(Sprig { width: 94, widest: 50, tip: 127 })
+  expect sprig_shown(tab) == sprig
+  expect saved_notebook(tab).usages == [Usage { term: :entire, sprig }]
+
+  expect tally(tab) == "19 of 20 keyed out"
+  ticked = tab.texts(css(".ticked .plant"))
+  expect ticked.has("Moort") and not ticked.has("Parrot bush")
+  tab.click("Key out a sprig")
+  expect plant_shown(tab) == :parrot_bush
+}
+
+test "someone who doesn't know is shown the way, and no use or tick changes" {
+  tab = open_key_round(:parrot_bush, ticked: Plant.all)
+  follow(tab, to_moort[..each(0, 2, 5)])
+  tab.click("I don't know")
+  expect tab.is_visible("This is Parrot bush.") and tab.count(css(".wrong, .reached")) == 0
+  expect tab.texts(css(".right-way .wording")) == [
+    "Leaves alternate", "Edges dentate, serrate or lobed", "Edges dentate or serrate",
+    "Edges dentate", "Leaves obovate",
+  ]
+
+  expect saved_notebook(tab) == Notebook { rounds_done: 7, ticked: Plant.all }
+  expect tally(tab) == "20 of 20 keyed out"
+}
+
+test "a wrong lead counts toward a swap, and its card says so" {
+  earlier = Usage { term: :acute, sprig: Sprig { tip: 20 } }
+  tab = open_key_round(:peppermint, usages: [earlier])
+  follow(tab, to_jarrah)
+  tab.click("Check")
+  expect tab.texts(css(".lesson.wrong dfn")) == ["acuminate"]
+  expect tab.has_text(css(".pattern"), "“acuminate” and “acute” the wrong way round")
+}
+
+test "a notebook from before the key opens whole with no ticks, and starting afresh clears them" {
+  tab = open_blank_tab()
+  ovate =
+    `{"term":"ovate","sprig":{"width":60,"widest":70,"depth":0,"teeth":15,"tip":78,"leaves":1}}`
+  obovate =
+    `{"term":"obovate","sprig":{"width":60,"widest":30,"depth":0,"teeth":15,"tip":78,"leaves":1}}`
+  tab.store(:local, "notebook", `{"usages":[` + "{ovate},{obovate}" + `],"rounds_done":40}`)
+  tab.visit("/")
+  expect tab.has_text(css(".eyebrow"), "Round 41 ·")
+  tab.click("Your meanings")
+  expect tab.texts(css(".troubled small")) == ["swapped with obovate", "swapped with ovate"]
+  expect tally(tab) == "0 of 20 keyed out"
+
+  tab.click("Key out a sprig")
+  follow(tab, way_to(plant_shown(tab)).map(it => wording.lead(it)))
+  tab.click("Check")
+  expect tally(tab) == "1 of 20 keyed out"
+  expect saved_notebook(tab).usages == [
+    Usage { term: :ovate, sprig: Sprig { width: 60, widest: 70 } },
+    Usage { term: :obovate, sprig: Sprig { width: 60, widest: 30 } },
+  ]
+
+  tab.click("Your meanings")
+  tab.click("Start afresh")
+  tab.click("Forget them")
+  expect tally(tab) == "0 of 20 keyed out"
+}
+
+test "two tabs with a key round open in each both keep their tick" {
+  (first, second) = (open_key_round(:jarrah), open_key_round(:moort))
+  follow(first, to_jarrah)
+  follow(second, to_moort)
+  first.click("Check")
+  second.click("Check")
+  expect saved_notebook(first) == Notebook { rounds_done: 8, ticked: [:jarrah, :moort] }
 }

@@ -1,7 +1,7 @@
 // The bench for a naming round.
 import ../parts/actions { Actions }
 import ../parts/between { Between }
-import ../parts/lesson { Comparison, Lesson }
+import ../parts/lesson { Comparison, Lesson, RightName }
 import ../parts/sheet { Sheet }
 import ../rules/description { Description }
 import ../rules/glossary { Term, term_of, terms_for }
@@ -79,11 +79,8 @@ view Marks(answer: Description, sprig: Sprig) {
   </p>
   <ul class="lessons">
     for mark in answer.marks(sprig) {
-      truth = term_of(sprig, mark.term.feature)
       <Lesson term={mark.term} tone={if mark.is_right { :right } else { :wrong }}>
-        if not mark.is_right {
-          <p class="remark">"This sprig is " <i>{truth.name}</i> " ({truth.meaning})."</p>
-        }
+        if not mark.is_right { <RightName sprig={sprig} feature={mark.term.feature}/> }
         <Comparison term={mark.term} sprig={sprig} whose="this one"/>
       </Lesson>
     }
