@@ -88,7 +88,13 @@ h1, h2, h3 { font-family: var(--font-heading); font-weight: 500; letter-spacing:
   .bench { display: flex; flex-direction: column; align-items: stretch; gap: 1rem }
   .bench > header h2 { font-size: 1.4rem }
   .bench > .sheet { top: 0; width: min(100%, 62dvh); margin-inline: auto }
-  .panel input, #couplet, #couplet button, .trail button { scroll-margin-top: calc(49dvh + 1.25rem) }
+  .panel input, #couplet button, .trail button { scroll-margin-top: calc(49dvh + 1.25rem) }
+
+  /* Taking a lead brings "Back" and the leads taken into view too, as far as there's room. */
+  #couplet {
+    --under-sheet: calc(min(49dvh, 75vw) + 1.25rem);
+    scroll-margin-block: var(--under-sheet) clamp(4.25rem, 100dvh - var(--under-sheet) - 9rem, 16rem);
+  }
 }
 
 /* All five tabs fit across a phone. */

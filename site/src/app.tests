@@ -1,7 +1,7 @@
 import test_tabs { BrowserTab, css, open_blank_tab, open_tab }
 
 import ./drawing/leaf
-import ./helpers { open_with, saved_notebook, skip_round, sprig_shown }
+import ./helpers { can_see_the_focus, open_with, saved_notebook, skip_round, sprig_shown }
 import ./rules/borders { example, is_clear }
 import ./rules/glossary { Term, term_of }
 import ./rules/notebook { Notebook, Usage }
@@ -122,13 +122,6 @@ test "both kinds of round can be played from the keyboard" {
   for key in ["tab", "space", "tab", "enter"] { tab.press(key) }
 
   expect saved_notebook(tab).usages.size == 2
-}
-
-// Whether the control that has the focus is in the window, and clear of what stays put over it.
-fn can_see_the_focus(tab: BrowserTab, window_height: Int) -> Bool {
-  focused = tab.bounding_box(css(":focus"))
-  0.0 <= focused.y <= F64(window_height) - focused.height
-    and tab.bounding_boxes(css(".sheet, .actions")).all(cover => not cover.overlaps(focused))
 }
 
 test "in a small window, tabbing back to a slider brings it out from under the sheet" {

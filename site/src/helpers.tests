@@ -44,6 +44,13 @@ pub fn open_with(usages: [Usage], rounds_done: Size = 6, ticked: [Plant] = []) -
   tab
 }
 
+// Whether the control that has the focus is in the window, and clear of what stays put over it.
+pub fn can_see_the_focus(tab: BrowserTab, window_height: Int) -> Bool {
+  focused = tab.bounding_box(css(":focus"))
+  0.0 <= focused.y <= F64(window_height) - focused.height
+    and tab.bounding_boxes(css(".sheet, .actions")).all(cover => not cover.overlaps(focused))
+}
+
 // How wide a tip looks, in degrees: the angle from it to the two points of the outline that lie a
 // sixth of the close-up's width away. The path runs up the leaf's right side and down its left.
 pub fn tip_span(outline_path: Str, close_up_width: F64) -> F64 {

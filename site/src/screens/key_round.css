@@ -16,7 +16,10 @@ section { display: grid; align-content: start; gap: 0.4rem }
   white-space: normal;
 }
 
-.lead:hover { border-color: var(--primary) }
+/* The pointer is left over a lead of the next couplet, which mustn't look like a hint. */
+@media (hover: hover) {
+  .lead:hover { border-color: var(--foreground) }
+}
 
 .trail header { display: flex; align-items: center; justify-content: space-between }
 .trail button { min-height: 2.75rem }
@@ -27,3 +30,8 @@ section { display: grid; align-content: start; gap: 0.4rem }
 .way .wrong, .way .wrong b { color: var(--stray) }
 .way .wrong { font-weight: 600 }
 .cross { display: flex; margin-left: 0.4rem }
+
+/* In a very short window, a button has to fit between the sheet and the round's own buttons. */
+@media (max-height: 20rem) {
+  .lead, .trail button { min-height: 2.25rem }
+}

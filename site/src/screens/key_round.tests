@@ -1,8 +1,8 @@
 import json
-import test_tabs { BrowserTab, css, open_blank_tab, open_tab }
+import test_tabs { BrowserTab, css, open_blank_tab, open_tab, wait }
 
 import ../drawing/leaf
-import ../helpers { open_with, saved_notebook, skip_round, sprig_shown }
+import ../helpers { can_see_the_focus, open_with, saved_notebook, skip_round, sprig_shown }
 import ../rules/glossary { term_of }
 import ../rules/notebook { Notebook, Usage }
 import ../rules/sprig { Feature, Sprig }
@@ -248,4 +248,50 @@ test "two tabs with a key round open in each both keep their tick" {
   first.click("Check")
   second.click("Check")
   expect saved_notebook(first) == Notebook { rounds_done: 8, ticked: [:jarrah, :moort] }
+}
+
+test "a key round can be played from the keyboard" {
+  tab = open_key_round(:poison)
+  expect tab.is_focused(css("#question"))
+
+  // She takes the first lead, goes back, and takes the second three times.
+  for key in ["tab", "enter", "tab", "tab", "tab", "space"] { tab.press(key) }
+  for _ in 0..3 {
+    expect tab.is_focused(css("#couplet"))
+    for key in ["tab", "tab", "enter"] { tab.press(key) }
+  }
+
+  for key in ["tab", "tab", "enter"] { tab.press(key) }
+  expect tab.is_visible("That's right: this is Heart-leaf poison.")
+  expect tab.is_focused("Next sprig")
+}
+
+test "each lead and Back are in sight when they're tabbed to, from either side, in any window" {
+  set_time_limit(120s)
+  (width, height) = each((320, 256), (390, 700), (640, 400), (853, 533), (1280, 450))
+  tab = open_key_round(:jarrah)
+  tab.resize(width, height)
+  for lead in to_karri_oak[..3] { tab.press_in(lead, "enter") }
+
+  for key in ["tab", "tab", "tab", "shift+tab", "shift+tab"] {
+    tab.press(key)
+    expect tab.count(css(".lead:focus, .trail :focus")) == 1 and can_see_the_focus(tab, height)
+  }
+}
+
+test "on a phone, the couplet and Back stay in sight as she taps, and the marks fit" {
+  set_time_limit(120s)
+  tab = open_key_round(:bull_banksia)
+  tab.resize(each(340, 390), 700)
+  for lead in to_moort {
+    tab.tap(lead)
+    wait(1s)
+    expect tab.is_focused(css("#couplet")) and can_see_the_focus(tab, 700)
+    back = tab.bounding_box("Back")
+    expect back.y + back.height <= tab.bounding_box(css(".actions")).y
+    expect not tab.overflows_horizontally(css("html"))
+  }
+
+  tab.tap("Check")
+  expect tab.count(css(".reached")) == 1 and not tab.overflows_horizontally(css("html"))
 }
