@@ -62,16 +62,43 @@ fn name_what_is_drawn(tab: BrowserTab) {
   }
 }
 
+// Reads each couplet off the page, and takes the one lead that has a word for the sprig.
+fn key_out_what_is_drawn(tab: BrowserTab) {
+  sprig = sprig_shown(tab)
+  while tab.is_disabled("Check") {
+    fitting = tab.texts(css(".lead")).filter(lead => {
+      words = lead.replace(",", "")
+      words.words().list().filter_map(word => Term.from_name(word)).any(term => term.covers(sprig))
+    })
+
+    expect fitting.size == 1
+    tab.click(fitting[0])
+  }
+}
+
 test "someone who knows the words gets every round right, and is accused of nothing" {
   set_time_limit(120s)
   tab = open_tab("/")
-  for _ in 0..30 {
+  var key_rounds = List<Int>()
+  for number in 1..=30 {
+    if tab.has_text(css(".eyebrow"), "Key it out") {
+      key_rounds.push(number)
+      key_out_what_is_drawn(tab)
+      tab.click("Check")
+      expect tab.has_text(css("#verdict"), "That's right") and tab.count(css(".wrong")) == 0
+      tab.click("Next sprig")
+      continue
+    }
+
     if tab.count(css("legend")) == 0 { shape_to_fit(tab) } else { name_what_is_drawn(tab) }
     tab.click("Check")
     expect tab.count(css(".lesson.right")) > 0 and tab.count(css(".lesson.wrong")) == 0
     tab.click("Next sprig")
   }
 
+  expect key_rounds == [10, 15, 20, 25, 30]
+  tab.click("Key")
+  expect tab.texts(css(".tally")) == ["5 of 20 keyed out"]
   tab.click("Your meanings")
   expect tab.count(css(".troubled")) == 0 and tab.count(css(".sound")) >= 15
 }
@@ -111,6 +138,13 @@ test "every screen's tab is in sight on a phone" {
 test "clicking about at random breaks nothing" {
   set_time_limit(120s)
   open_with([Usage { term: :lobed, sprig: Sprig {} }]).run_random_steps(150)
+}
+
+test "nor does it in a key round" {
+  set_time_limit(120s)
+  tab = open_with([], rounds_done: 9)
+  expect tab.texts(css(".eyebrow")) == ["Round 10 · Key it out"]
+  tab.run_random_steps(100)
 }
 
 test "both kinds of round can be played from the keyboard" {

@@ -39,7 +39,11 @@ spec fn marked(round: Round) -> Description {
   match round {
     :shaping(it) => it.description
     :naming(it) => it.answer
-    :keying(it) => if it.misused_word() is some(word) { Description.of([word]) } else { Description.empty() }
+    :keying(it) => if it.misused_word() is some(word) {
+      Description.of([word])
+    } else {
+      Description.empty()
+    }
   }
 }
 

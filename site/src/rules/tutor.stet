@@ -14,6 +14,7 @@ import ./specimen { Specimen }
 import ./sprig { Feature }
 
 // The rounds come in threes: one to shape, one to name, and one about a gap, if she has any.
+// A key round takes the place of any of those but the last.
 pub fn next_round(notebook: Notebook, edit rng: Rng) -> Round {
   // While there's a gap to ask about, every third round is about one, and no other round is.
   spec has_a_gap = any term: Term { gap_for(notebook, term) is not none }
@@ -23,6 +24,14 @@ pub fn next_round(notebook: Notebook, edit rng: Rng) -> Round {
     notebook.usages.has(gap.stray)
       and not gap.stray.fits()
       and gap_for(notebook, gap.stray.term) == gap
+  }
+
+  // From round 10, every fifth round is a key round, unless it's about a gap. No other round is.
+  spec number = notebook.rounds_done + 1
+  claim (result is :keying(_))
+    == (number >= 10 and number % 5 == 0 and not (number % 3 == 0 and has_a_gap))
+  claim if result is :keying(round) and notebook.ticked.has(round.plant) {
+    every plant: Plant { notebook.ticked.has(plant) }
   }
 
   // Every round asks something, and waits for her to answer it.
@@ -39,6 +48,10 @@ pub fn next_round(notebook: Notebook, edit rng: Rng) -> Round {
     gaps = Term.all.filter_map(term => gap_for(notebook, term))
     prove gaps.is_empty() != has_a_gap
     if rng.choice(gaps) is some(gap) { return :naming(Naming.of_gap(gap)) }
+  }
+
+  if notebook.rounds_done >= 9 and notebook.rounds_done % 5 == 4 {
+    return :keying(key_round(notebook, edit rng))
   }
 
   term = Term.all[

@@ -31,6 +31,23 @@ test "shaping, naming and gaps take turns" (seed: u32) {
   expect after(8, seed, usages: usages) is :naming(probe) and probe.subject is :gap(_)
 }
 
+// The numbers of the key rounds among the first thirty.
+fn key_rounds(seed: u32, usages: List<Usage>) -> List<Int> {
+  List
+    .filled_by(30, at => at + 1)
+    .filter(number => after(number - 1, seed, usages: usages) is :keying(_))
+}
+
+test "from round 10, every fifth is a key round, unless a round between is due" (seed: u32) {
+  expect key_rounds(seed, []) == [10, 15, 20, 25, 30]
+
+  usages: List<Usage> = [Usage { term: :linear, sprig: Sprig {} }]
+  expect key_rounds(seed, usages) == [10, 20, 25]
+  for number in [15, 30] {
+    expect after(number - 1, seed, usages: usages) is :naming(it) and it.subject is :gap(_)
+  }
+}
+
 test "the one word that she hasn't tried comes up more than its share" {
   usages = Term.all.filter(term => term != :lobed).map(term => Usage { term, sprig: example(term) })
   asked = List
@@ -62,10 +79,11 @@ fn key_out(edit round: Keying, name: fn(Feature) -> Term) {
 }
 
 // Plays rounds as someone who takes each term to mean `belief(term)`, which has to be its own
-// inverse.
+// inverse. She never gives a word that she doesn't mean, so if neither lead of a couplet has her
+// word, she says that she doesn't know.
 fn play(edit notebook: Notebook, edit rng: Rng, rounds: Int, belief: fn(Term) -> Term) {
   for _ in 0..rounds {
-    var round = next_round(notebook, edit rng)
+    var round = next_round(notebook, edit rng), has_guessed = false
     match edit round {
       :shaping(it) => for term in it.description.terms() {
         it.sprig = it.sprig.grafted(term.feature, example(belief(term)))
@@ -74,10 +92,12 @@ fn play(edit notebook: Notebook, edit rng: Rng, rounds: Int, belief: fn(Term) ->
       :keying(it) => {
         sprig = it.specimen.sprig
         key_out(edit it, feature => belief(term_of(sprig, feature)))
+        has_guessed =
+          it.taken.any(lead => not lead.words().has(belief(term_of(sprig, lead.feature()))))
       }
     }
 
-    round.write_up(edit notebook)
+    if not has_guessed { round.write_up(edit notebook) }
     notebook.rounds_done += 1
   }
 }
@@ -97,6 +117,15 @@ test "a learner's swap is found, no other is invented, and it clears once she ha
 
   play(edit notebook, edit rng, 60, term => term)
   expect Term.all.all(term => finding(notebook, term) == :sound)
+}
+
+test "a guess between two leads that she doesn't mean is noted like any other wrong lead" {
+  var notebook = Notebook {}, rng = random.new(1)
+  var round = Keying(:parrot_bush, edit rng)
+  sprig = round.specimen.sprig
+  key_out(edit round, feature => with_eggs_swapped(term_of(sprig, feature)))
+  Round.keying(round).write_up(edit notebook)
+  expect notebook.usages == [Usage { term: :orbicular, sprig }]
 }
 
 test "a misuse that no sprig between can clear is asked about once, and goes as she practises" {
