@@ -13,21 +13,22 @@ pub type Place = couplet(Couplet) | plant(Plant)
 
 pub data Lead { couplet: Couplet, side: Side }
 
+// Where the plants allow it, words that are easily swapped face each other, so that a swap shows.
 table printed(couplet: Couplet, side: Side) -> (List<Term>, Place) {
   1  | :first  => ([:alternate], :couplet(2))
   1  | :second => ([:opposite, :whorled], :couplet(13))
   2  | :first  => ([:entire], :couplet(3))
   2  | :second => ([:dentate, :serrate, :lobed], :couplet(8))
-  3  | :first  => ([:acuminate, :acute], :couplet(4))
-  3  | :second => ([:obtuse, :emarginate], :couplet(6))
+  3  | :first  => ([:lanceolate, :oblanceolate], :couplet(4))
+  3  | :second => ([:ovate, :obovate, :orbicular], :couplet(6))
   4  | :first  => ([:lanceolate], :couplet(5))
-  4  | :second => ([:ovate], :plant(:marri))
+  4  | :second => ([:oblanceolate], :plant(:hopbush))
   5  | :first  => ([:acuminate], :plant(:jarrah))
   5  | :second => ([:acute], :plant(:peppermint))
-  6  | :first  => ([:obtuse], :couplet(7))
-  6  | :second => ([:emarginate], :plant(:templetonia))
-  7  | :first  => ([:oblanceolate], :plant(:hopbush))
-  7  | :second => ([:orbicular], :plant(:moort))
+  6  | :first  => ([:ovate, :obovate], :couplet(7))
+  6  | :second => ([:orbicular], :plant(:moort))
+  7  | :first  => ([:ovate], :plant(:marri))
+  7  | :second => ([:obovate], :plant(:templetonia))
   8  | :first  => ([:dentate, :serrate], :couplet(9))
   8  | :second => ([:lobed], :couplet(12))
   9  | :first  => ([:dentate], :couplet(10))
@@ -120,6 +121,6 @@ claim every term: Term {
 test "Jarrah and Peppermint part at a couplet about tips" {
   (jarrah, peppermint) = (way_to(:jarrah), way_to(:peppermint))
   expect jarrah.map(it => it.words())
-    == [[:alternate], [:entire], [:acuminate, :acute], [:lanceolate], [:acuminate]]
+    == [[:alternate], [:entire], [:lanceolate, :oblanceolate], [:lanceolate], [:acuminate]]
   expect peppermint[..4] == jarrah[..4] and peppermint[4].words() == [:acute]
 }

@@ -119,6 +119,17 @@ test "a learner's swap is found, no other is invented, and it clears once she ha
   expect Term.all.all(term => finding(notebook, term) == :sound)
 }
 
+test "key rounds alone can show that she has ovate and obovate swapped" {
+  var notebook = Notebook {}, rng = random.new(1)
+  for plant in [Plant.marri, :templetonia] {
+    var round = Keying(plant, edit rng)
+    key_out(edit round, feature => with_eggs_swapped(plant.term_for(feature)))
+    Round.keying(round).write_up(edit notebook)
+  }
+
+  expect finding(notebook, :ovate) == :swapped(:obovate)
+}
+
 test "a guess between two leads that she doesn't mean is noted like any other wrong lead" {
   var notebook = Notebook {}, rng = random.new(1)
   var round = Keying(:parrot_bush, edit rng)

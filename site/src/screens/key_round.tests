@@ -12,7 +12,7 @@ with test_tabs
 const to_jarrah: List<Text> = [
   "Leaves alternate",
   "Edges entire",
-  "Tips acuminate or acute",
+  "Leaves lanceolate or oblanceolate",
   "Leaves lanceolate",
   "Tips acuminate",
 ]
@@ -27,8 +27,7 @@ const to_karri_oak: List<Text> = [
 const to_moort: List<Text> = [
   "Leaves alternate",
   "Edges entire",
-  "Tips obtuse or emarginate",
-  "Tips obtuse",
+  "Leaves ovate, obovate or orbicular",
   "Leaves orbicular",
 ]
 
@@ -192,7 +191,7 @@ test "a wrong answer draws the plant that she reached, and unticks only the one 
 
 test "someone who doesn't know is shown the way, and no use or tick changes" {
   tab = open_key_round(:parrot_bush, ticked: Plant.all)
-  follow(tab, to_moort[..each(0, 2, 5)])
+  follow(tab, to_moort[..each(0, 2, to_moort.size)])
   tab.click("I don't know")
   expect tab.is_visible("This is Parrot bush.") and tab.count(css(".wrong, .reached")) == 0
   expect tab.texts(css(".right-way .wording")) == [
@@ -283,7 +282,7 @@ test "on a phone, the couplet and Back stay in sight as she taps, and the marks 
   set_time_limit(120s)
   tab = open_key_round(:bull_banksia)
   tab.resize(each(340, 390), 700)
-  for lead in to_moort {
+  for lead in to_jarrah {
     tab.tap(lead)
     wait(1s)
     expect tab.is_focused(css("#couplet")) and can_see_the_focus(tab, 700)
