@@ -1,5 +1,5 @@
 // The key to the twenty plants.
-import ./glossary { Term }
+import ./glossary { Term, term_of }
 import ./plants { Plant }
 import ./sprig { Feature, Sprig }
 
@@ -63,7 +63,16 @@ pub fn Lead.goes_to(self) -> Place { printed(@couplet, @side).1 }
 
 pub fn Lead.feature(self) -> Feature { @words()[0].feature }
 
-pub fn Lead.fits(self, sprig: Sprig) -> Bool { @words().any(word => word.covers(sprig)) }
+pub fn Lead.fits(self, sprig: Sprig) -> Bool {
+  claim result == @words().has(term_of(sprig, @feature()))
+
+  @words().any(word => word.covers(sprig))
+}
+
+// The other lead of its couplet.
+pub spec fn Lead.other(self) -> Lead {
+  Lead { couplet: @couplet, side: if @side == :first { :second } else { :first } }
+}
 
 fn Lead.describes(self, plant: Plant) -> Bool { @words().any(word => plant.shows(word)) }
 
@@ -116,6 +125,32 @@ claim every plant: Plant {
 // Every word can be got wrong on its own, and so can reach the notebook.
 claim every term: Term {
   any lead in all_leads { lead.words() == [term] }
+}
+
+// Of each couplet on a plant's way, just the lead that's on the way has the plant's word.
+pub proof fn only_the_way_has_its_word(plant: Plant, lead: Lead) {
+  require way_to(plant).has(lead)
+  claim lead.words().has(plant.term_for(lead.feature()))
+  claim not lead.other().words().has(plant.term_for(lead.other().feature()))
+}
+
+// A plant's way begins at couplet 1 and goes where its leads say, until it ends at the plant.
+pub proof fn the_way_goes_on(plant: Plant, at: Size) {
+  spec way = way_to(plant)
+
+  require at < way.size
+
+  claim way[0].couplet == 1
+  claim way[at].goes_to()
+    == if at + 1 < way.size { Place.couplet(way[at + 1].couplet) } else { Place.plant(plant) }
+}
+
+// There's no coming back to a plant's way once it's been left.
+pub proof fn the_way_is_the_only_one(plant: Plant, lead: Lead, next: Lead) {
+  claim if lead.goes_to() == :plant(plant) { way_to(plant).has(lead) }
+  claim if lead.goes_to() == :couplet(next.couplet) and way_to(plant).has(next) {
+    way_to(plant).has(lead)
+  }
 }
 
 test "Jarrah and Peppermint part at a couplet about tips" {

@@ -2,6 +2,7 @@
 import ./description { Description }
 import ./gap { Gap }
 import ./glossary { Term, term_of }
+import ./key { way_to }
 import ./keying { Keying }
 import ./naming { Naming }
 import ./notebook { Notebook, Usage, filters_word_by_word, latest_five }
@@ -127,6 +128,15 @@ pub fn Round.write_up(self, edit notebook: Notebook) {
     notebook.ticked.has(plant) == match self {
       :keying(it) if it.plant == plant => it.place() == :plant(plant)
       else => (old notebook).ticked.has(plant)
+    }
+  }
+
+  // A key round holds at most one word against her: the one at which she first left the right way.
+  claim every term: Term {
+    if self is :keying(it) and notebook.usages_of(term) != (old notebook).usages_of(term) {
+      it.taken.first_where(lead => not way_to(it.plant).has(lead))?.words() == [term]
+        and not term.covers(it.specimen.sprig)
+        and not it.is_right()
     }
   }
 
