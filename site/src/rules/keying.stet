@@ -115,7 +115,6 @@ pub proof fn fitting_leads_end_at_the_plant(round: Keying, seen: Sprig) {
   claim if round.is_ready() { round.is_right() and round.taken == way_to(round.plant) }
 
   keeps_to_the_way(round, seen, round.taken.size)
-  if round.taken.size > 0 { the_way_goes_on(round.plant, round.taken.size - 1) }
 }
 
 // If her first leads all fit, they're the start of the right way, and leave her at its next step.
@@ -129,9 +128,7 @@ proof fn keeps_to_the_way(round: Keying, seen: Sprig, count: Size) {
   claim place_after(round.taken[..count])
     == if count < way.size { Place.couplet(way[count].couplet) } else { Place.plant(round.plant) }
 
-  if count == 0 {
-    the_way_goes_on(round.plant, 0)
-  } else {
+  if count > 0 {
     keeps_to_the_way(round, seen, count - 1)
     one_lead_fits(round, seen, way[count - 1])
     the_way_goes_on(round.plant, count - 1)
