@@ -23,7 +23,7 @@ pub view Meanings(notebook: Notebook, on.practise) {
   fn start_afresh() {
     is_sure = await dialog.confirm(
       "Start afresh?",
-      detail: "This forgets every answer that's been given in this browser.",
+      detail: "This forgets every answer that's been given in this browser, and the key's ticks.",
       accept: "Forget them",
       is_destructive: true,
     )
