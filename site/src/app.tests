@@ -103,6 +103,22 @@ test "someone who knows the words gets every round right, and is accused of noth
   expect tab.count(css(".troubled")) == 0 and tab.count(css(".sound")) >= 15
 }
 
+test "twenty right key rounds tick all twenty plants, and leave a full notebook's uses alone" {
+  set_time_limit(120s)
+  usages = Term.all.flat_map(term => List.filled(5, Usage { term, sprig: Sprig {} }))
+  tab = open_with(usages)
+  tab.click("Key")
+  for count in 1..=20 {
+    tab.click("Key out a sprig")
+    key_out_what_is_drawn(tab)
+    tab.click("Check")
+    tab.click("Key")
+    expect tab.texts(css(".tally")) == ["{count} of 20 keyed out"]
+  }
+
+  expect saved_notebook(tab).usages == usages
+}
+
 test "a round of two words saves both, with the sprig that was on the sheet" {
   tab = open_with([], rounds_done: each(6, 7))
   if tab.count(css("legend")) == 0 { shape_to_fit(tab) } else { name_what_is_drawn(tab) }
