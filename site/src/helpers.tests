@@ -3,9 +3,11 @@ import json
 import test_tabs { BrowserTab, css, open_blank_tab }
 
 import ./drawing/curve { point }
+import ./rules/borders { example, heartland }
+import ./rules/hard { hard_settings }
 import ./rules/notebook { Notebook, Usage }
 import ./rules/plants { Plant }
-import ./rules/sprig { Sprig }
+import ./rules/sprig { Dial, Sprig }
 
 // The sprig on the sheet, read back from the measurements that a screen reader is given.
 pub fn sprig_shown(tab: BrowserTab) -> Sprig {
@@ -71,4 +73,18 @@ pub fn tip_span(outline_path: Str, close_up_width: F64) -> F64 {
   }
 
   2.0 * (tip.x - beyond.x).atan2(beyond.y - tip.y).to_degrees()
+}
+
+// Every sprig of this plant whose dials are each hard, or as low or as high as they usually go.
+pub fn awkward_sprigs(plant: Plant) -> List<Sprig> {
+  var corners: List<Sprig> = [Sprig {}]
+  for dial in [Dial.width, :widest, :depth, :teeth, :tip] {
+    term = plant.term_for(dial.feature)
+    range = heartland(term, dial)
+    usual = [range.low, range.high].map(end => (example(term).at(dial) + end) / 2)
+    settings = usual + hard_settings(term, dial)
+    corners = corners.flat_map(sprig => settings.map(setting => sprig.turned(dial, setting)))
+  }
+
+  corners
 }

@@ -1,14 +1,15 @@
 // She names an edge by how it looks in the close-up, so these tests measure it there.
 import random
 
-import ../rules/borders { example, heartland, is_clear }
+import ../helpers { awkward_sprigs }
+import ../rules/borders { heartland, is_clear }
 import ../rules/gap { Gap }
 import ../rules/glossary { Term, term_of, terms_for }
 import ../rules/notebook { Usage }
 import ../rules/plants { Plant }
 import ../rules/shaping { Shaping }
 import ../rules/specimen { Specimen }
-import ../rules/sprig { Dial, Sprig }
+import ../rules/sprig { Sprig }
 import ./leaf
 import ./lens
 import ./ruler { CloseUp }
@@ -28,21 +29,10 @@ test "every plant's edge looks like its word" (seed: u32) {
   }
 }
 
-// The least and the most that a dial can be on a specimen of this plant.
-fn ends(plant: Plant, dial: Dial) -> List<Int> {
-  term = plant.term_for(dial.feature)
-  range = heartland(term, dial)
-  [range.low, range.high].map(end => (example(term).at(dial) + end) / 2)
-}
-
-test "so does the most awkward specimen of each" {
+test "so does the most awkward specimen of each, hard or not" {
+  set_time_limit(120s)
   plant = Plant.all[each(0..Plant.all.size)]
-  var corners: List<Sprig> = [Sprig {}]
-  for dial in [Dial.width, :widest, :depth, :teeth, :tip] {
-    corners = corners.flat_map(sprig => ends(plant, dial).map(end => sprig.turned(dial, end)))
-  }
-
-  expect corners.filter(sprig => not looks_like_its_word(sprig)) == []
+  expect awkward_sprigs(plant).filter(sprig => not looks_like_its_word(sprig)) == []
 }
 
 test "the sprig between two meanings of an edge looks like its word" (sprig: Sprig) {

@@ -1,7 +1,7 @@
 // She names a tip by how it looks in the close-up, so these tests measure it there.
 import random
 
-import ../helpers { tip_span }
+import ../helpers { awkward_sprigs, tip_span }
 import ../rules/borders { heartland, is_clear }
 import ../rules/gap { Gap }
 import ../rules/glossary { Term, stated, term_of, terms_for }
@@ -43,6 +43,12 @@ test "every plant's tip looks like its word, whichever of the five that is" (see
       expect looks_like(term_of(sprig, :tip), sprig)
     }
   }
+}
+
+test "so does the tip of the most awkward specimen of each, hard or not" {
+  set_time_limit(120s)
+  plant = Plant.all[each(0..Plant.all.size)]
+  expect awkward_sprigs(plant).filter(sprig => not looks_like(plant.tip, sprig)) == []
 }
 
 test "so does the tip of a sprig between two meanings" (hers: Sprig) {

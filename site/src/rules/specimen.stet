@@ -3,7 +3,8 @@
 import random { Rng }
 
 import ./borders { example, heartland, is_clear, is_in_heartland, margin }
-import ./glossary { term_of }
+import ./glossary { Term, stated, term_of }
+import ./hard { can_be_hard, hard_settings, is_hard_setting }
 import ./plants { Plant }
 import ./sprig { Dial, Feature, Sprig }
 
@@ -64,5 +65,30 @@ pub fn Specimen.pick(plant: Plant, edit rng: Rng) -> Specimen {
   proof is_in_heartland(plant.edge, sprig)
   proof is_in_heartland(plant.tip, sprig)
   proof is_in_heartland(plant.arrangement, sprig)
+  Specimen.near(sprig)
+}
+
+// The same specimen, with those of its words that are listed drawn hard.
+pub fn Specimen.hardened(self, words: [Term], edit rng: Rng) -> Specimen {
+  require every word in words { can_be_hard(word) }
+
+  claim every feature: Feature { term_of(result.sprig, feature) == term_of(@sprig, feature) }
+  claim every dial: Dial {
+    term = term_of(@sprig, dial.feature)
+    if words.has(term) and stated(term, dial) != dial.range {
+      is_hard_setting(term, dial, result.sprig.at(dial))
+    } else {
+      result.sprig.at(dial) == @sprig.at(dial)
+    }
+  }
+
+  var sprig = @sprig
+  for dial in Dial.all {
+    term = term_of(@sprig, dial.feature)
+    if words.has(term) and rng.choice(hard_settings(term, dial)) is some(setting) {
+      sprig = sprig.turned(dial, setting)
+    }
+  }
+
   Specimen.near(sprig)
 }
