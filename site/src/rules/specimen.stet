@@ -49,11 +49,15 @@ pub fn Specimen.typical(plant: Plant) -> Specimen {
 // strays at most halfway from the glossary's example, so that it still looks like a real leaf.
 pub fn Specimen.pick(plant: Plant, edit rng: Rng) -> Specimen {
   claim every feature: Feature { term_of(result.sprig, feature) == plant.term_for(feature) }
+  claim every dial: Dial {
+    is_usual_setting(plant.term_for(dial.feature), dial, result.sprig.at(dial))
+  }
 
   var sprig = Sprig {}
   for at, dial in Dial.all {
     invariant every done in Dial.all[..at] {
       heartland(plant.term_for(done.feature), done).has(sprig.at(done))
+        and is_usual_setting(plant.term_for(done.feature), done, sprig.at(done))
     }
 
     term = plant.term_for(dial.feature)
@@ -66,6 +70,18 @@ pub fn Specimen.pick(plant: Plant, edit rng: Rng) -> Specimen {
   proof is_in_heartland(plant.tip, sprig)
   proof is_in_heartland(plant.arrangement, sprig)
   Specimen.near(sprig)
+}
+
+// Whether a setting is at most halfway from the glossary's example to either end of the heartland.
+pub spec fn is_usual_setting(term: Term, dial: Dial, setting: Int) -> Bool {
+  (clear, typical) = (heartland(term, dial), example(term).at(dial))
+  (typical + clear.low) / 2 <= setting <= (typical + clear.high) / 2
+}
+
+// She's never told that a word was hard when its sprig could have come up in any other round.
+pub proof fn a_hard_setting_is_never_usual(term: Term, dial: Dial, setting: Int) {
+  require is_hard_setting(term, dial, setting)
+  claim not is_usual_setting(term, dial, setting)
 }
 
 // The same specimen, with those of its words that are listed drawn hard.

@@ -10,7 +10,6 @@ import ./notebook { Notebook }
 import ./plants { Plant }
 import ./round { Round }
 import ./shaping { Shaping }
-import ./specimen { Specimen }
 import ./sprig { Feature }
 
 // The rounds come in threes: one to shape, one to name, and one about a gap, if she has any.
@@ -32,6 +31,27 @@ pub fn next_round(notebook: Notebook, edit rng: Rng) -> Round {
     == (number >= 10 and number % 5 == 0 and not (number % 3 == 0 and has_a_gap))
   claim if result is :keying(round) and notebook.ticked.has(round.plant) {
     every plant: Plant { notebook.ticked.has(plant) }
+  }
+
+  // A plant's word is hard exactly if she's asked about it, it agrees so far and it has room to be.
+  claim every term: Term {
+    if result is :naming(round) {
+      round.hard_words.has(term)
+        == (round.subject is :plant(plant, _)
+          and plant.shows(term)
+          and round.features.has(term.feature)
+          and finding(notebook, term) == :sound
+          and term.feature != :arrangement
+          and term != :entire)
+    }
+  }
+
+  // So she's never given a hard sprig for a word that she has misused, or has yet to use.
+  claim every term: Term {
+    if result is :naming(round) and round.hard_words.has(term) {
+      (any it in notebook.usages { it.term == term })
+        and (every it in notebook.usages { it.term != term or term.covers(it.sprig) })
+    }
   }
 
   // Every round asks something, and waits for her to answer it.
@@ -63,7 +83,7 @@ pub fn next_round(notebook: Notebook, edit rng: Rng) -> Round {
   if turn == 0 or (turn == 2 and rng.chance(0.5)) {
     :shaping(Shaping(plant, features, u8(rng.below(256))))
   } else {
-    :naming(Naming.of_plant(plant, Specimen.pick(plant, edit rng), features))
+    :naming(Naming.of_plant(plant, features, notebook, edit rng))
   }
 }
 

@@ -140,13 +140,25 @@ test "a guess between two leads that she doesn't mean is noted like any other wr
 }
 
 test "a misuse that no sprig between can clear is asked about once, and goes as she practises" {
-  var notebook = Notebook { rounds_done: 1 }, rng = random.new(each(0..4))
-  notebook.record(Usage { term: :lanceolate, sprig: Sprig { width: 23, widest: 62 } })
-  play(edit notebook, edit rng, 2, term => term)
-  expect finding(notebook, :lanceolate) is not :sound and gap_for(notebook, :lanceolate) is none
+  var rounds_taken = List<Int>()
+  for seed in 0..20 {
+    var notebook = Notebook { rounds_done: 1 }, rng = random.new(seed)
+    notebook.record(Usage { term: :lanceolate, sprig: Sprig { width: 23, widest: 62 } })
+    play(edit notebook, edit rng, 2, term => term)
+    expect finding(notebook, :lanceolate) is not :sound and gap_for(notebook, :lanceolate) is none
 
-  play(edit notebook, edit rng, 60, term => term)
-  expect finding(notebook, :lanceolate) == :sound
+    var rounds = 0
+    while finding(notebook, :lanceolate) != :sound {
+      expect rounds < 80
+      play(edit notebook, edit rng, 1, term => term)
+      rounds += 1
+    }
+
+    rounds_taken.push(rounds)
+  }
+
+  // How soon the word comes up is chance. Over 1,000 seeds it takes 29 rounds, and at most 66.
+  expect rounds_taken.sum() <= 35 * rounds_taken.size
 }
 
 test "someone who goes on swapping two words loses no plain misuse, but by five newer uses" (
@@ -253,4 +265,23 @@ test "a plain misuse goes only by a right answer outside the word, or by five ne
       expect notebook.usages.has(usage) or rightly_names_outside(round, term) or newer == 5
     }
   }
+}
+
+test "someone who calls a leaf orbicular from 62% wide is nearly always told so within 100 rounds" {
+  set_time_limit(120s)
+  var untold = 0
+  for seed in 0..100 {
+    var notebook = Notebook {}, rng = random.new(seed)
+    while notebook.rounds_done < 100 and finding(notebook, :orbicular) != :stretched(:elliptic) {
+      var round = next_round(notebook, edit rng)
+      answer_stretching(edit round, :orbicular, Sprig { width: 62 }, edit rng)
+      round.write_up(edit notebook)
+      notebook.rounds_done += 1
+    }
+
+    if finding(notebook, :orbicular) != :stretched(:elliptic) { untold += 1 }
+  }
+
+  // This is 3 or 4 on average, and was over 20 before there were hard sprigs.
+  expect untold <= 8
 }
