@@ -4,10 +4,11 @@ import test_tabs { BrowserTab, css, open_blank_tab }
 
 import ./drawing/curve { point }
 import ./rules/borders { example, heartland }
+import ./rules/glossary { Term, term_of }
 import ./rules/hard { hard_settings }
 import ./rules/notebook { Notebook, Usage }
 import ./rules/plants { Plant }
-import ./rules/sprig { Dial, Sprig }
+import ./rules/sprig { Dial, Feature, Sprig }
 
 // The sprig on the sheet, read back from the measurements that a screen reader is given.
 pub fn sprig_shown(tab: BrowserTab) -> Sprig {
@@ -23,6 +24,12 @@ pub fn sprig_shown(tab: BrowserTab) -> Sprig {
   }
 }
 
+pub fn plant_shown(tab: BrowserTab) -> Plant {
+  sprig = sprig_shown(tab)
+  Plant.all.first_where(plant => Feature.all.all(it => term_of(sprig, it) == plant.term_for(it)))
+    else panic("the sprig is of no plant")
+}
+
 fn first_number(text: Str) -> Int {
   words = text.replace("%", " ").replace("°", " ")
   words.words().list().filter_map(word => word.to_int()).first() else panic("no number in {text}")
@@ -36,6 +43,11 @@ pub fn skip_round(tab: BrowserTab) {
 pub fn saved_notebook(tab: BrowserTab) -> Notebook {
   text = tab.stored(:local, "notebook") else return Notebook {}
   json.try_decode<Notebook>(text) else panic("the saved notebook can't be read")
+}
+
+// A right use of each of these words, so that it agrees so far.
+pub fn right_uses(words: [Term]) -> List<Usage> {
+  words.map(term => Usage { term, sprig: example(term) })
 }
 
 // Opens the page for someone who has already played.

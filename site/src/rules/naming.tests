@@ -1,11 +1,10 @@
+import ../helpers { right_uses }
 import ./borders { example }
 import ./notebook { Usage }
 import ./round { Round }
 
 // A notebook in which these words agree so far, and no other has any evidence.
-fn knowing(words: [Term]) -> Notebook {
-  Notebook { usages: words.map(term => Usage { term, sprig: example(term) }) }
-}
+fn knowing(words: [Term]) -> Notebook { Notebook { usages: right_uses(words) } }
 
 fn deal(plant: Plant, features: [Feature], notebook: Notebook, seed: u32) -> Naming {
   var rng = random.new(seed)

@@ -2,10 +2,11 @@ import json
 import test_tabs { BrowserTab, css, open_blank_tab, open_tab, wait }
 
 import ../drawing/leaf
-import ../helpers { can_see_the_focus, open_with, saved_notebook, skip_round, sprig_shown }
-import ../rules/glossary { term_of }
+import ../helpers {
+  can_see_the_focus, open_with, plant_shown, saved_notebook, skip_round, sprig_shown,
+}
 import ../rules/notebook { Notebook, Usage }
-import ../rules/sprig { Feature, Sprig }
+import ../rules/sprig { Sprig }
 
 with test_tabs
 
@@ -43,12 +44,6 @@ fn open_key_round(plant: Plant, ticked: [Plant] = [], usages: [Usage] = []) -> B
   tab.store(:local, "notebook", json.encode(Notebook { usages, rounds_done: 6, ticked }))
   expect plant_shown(tab) == plant
   tab
-}
-
-fn plant_shown(tab: BrowserTab) -> Plant {
-  sprig = sprig_shown(tab)
-  Plant.all.first_where(plant => Feature.all.all(it => term_of(sprig, it) == plant.term_for(it)))
-    else panic("the sprig is of no plant")
 }
 
 fn follow(tab: BrowserTab, leads: [Text]) {

@@ -1,3 +1,6 @@
+.hard { padding-left: 0.7rem; border-left: 3px solid var(--pencil); color: var(--pencil); font-size: 0.9rem; line-height: 1.35 }
+.hard i { font: italic 1.1rem var(--font-heading) }
+
 .choices {
   display: flex;
   flex-flow: row wrap;

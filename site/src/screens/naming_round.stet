@@ -13,7 +13,7 @@ pub view NamingRound(round: Naming) {
   live sprig = round.sprig()
 
   <div class="bench">
-    <Heading subject={round.subject}/>
+    <Heading subject={round.subject} hard_words={round.hard_words}/>
     <Sheet sprig={@sprig}/>
     <div class="panel">
       match session.stage {
@@ -29,8 +29,8 @@ pub view NamingRound(round: Naming) {
   </div>
 }
 
-// The plant, or the term that's in doubt, would be a clue, so it's only named afterward.
-view Heading(subject: Subject) {
+// The plant, a hard word or the term that's in doubt would be a clue, so it's only named afterward.
+view Heading(subject: Subject, hard_words: [Term]) {
   live kind = if subject is :gap(_) { "Between two meanings" } else { "Name what's drawn" }
 
   <header>
@@ -48,6 +48,12 @@ view Heading(subject: Subject) {
         </span>
       }
     </p>
+    if session.stage != :open and not hard_words.is_empty() {
+      <p class="hard">
+        "Drawn hard: " <i>{hard_words.map(word => Text(word.name)).join(", ")}</i>
+        ". This sprig is nearer to a border between words than a typical one."
+      </p>
+    }
   </header>
 }
 
