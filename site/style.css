@@ -78,6 +78,12 @@ h1, h2, h3 { font-family: var(--font-heading); font-weight: 500; letter-spacing:
 .actions { position: sticky; bottom: 0; margin-block: -0.6rem; padding-block: 0.6rem; background: var(--desk) }
 .actions button { min-height: 2.75rem; padding-inline: 1.5rem }
 
+/* A couplet has room for two leads and the line under them, which wraps on a small phone. */
+#couplet { --couplet-height: 10.25rem }
+@media (max-width: 23rem) {
+  #couplet { --couplet-height: 11.5rem }
+}
+
 /* A control that's tabbed to is scrolled clear of the buttons, and on a narrow screen of the sheet. */
 .panel input, #couplet, #couplet button, .trail button { scroll-margin-bottom: 4.25rem }
 
@@ -93,7 +99,7 @@ h1, h2, h3 { font-family: var(--font-heading); font-weight: 500; letter-spacing:
   /* Taking a lead brings "Back" and the leads taken into view too, as far as there's room. */
   #couplet {
     --under-sheet: calc(min(49dvh, 75vw) + 1.25rem);
-    scroll-margin-block: var(--under-sheet) clamp(4.25rem, 100dvh - var(--under-sheet) - 9rem, 16rem);
+    scroll-margin-block: var(--under-sheet) clamp(4.25rem, 100dvh - var(--under-sheet) - var(--couplet-height) - 0.25rem, 16rem);
   }
 }
 

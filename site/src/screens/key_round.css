@@ -2,7 +2,7 @@ h3 { font-size: 1.15rem }
 section { display: grid; align-content: start; gap: 0.4rem }
 
 /* This keeps its height when she reaches a plant, so that nothing else moves under the pointer. */
-#couplet { display: grid; align-content: start; gap: 0.5rem; min-height: 8.75rem; outline: none }
+#couplet { display: grid; align-content: start; gap: 0.5rem; min-height: var(--couplet-height); outline: none }
 
 .lead {
   justify-content: start;

@@ -52,6 +52,7 @@ view Choice(place: Place) {
         for lead in leads_of(couplet) key lead {
           <button class="lead" on.click={session.follow(lead.side)}>{wording.lead(lead)}</button>
         }
+        <p class="hint">"If neither lead fits, go back, or press \"I don't know\"."</p>
       }
       :plant(plant) => {
         <h3 id="place">"You've reached " <PlantName plant={plant}/></h3>

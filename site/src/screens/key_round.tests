@@ -3,8 +3,9 @@ import test_tabs { BrowserTab, css, open_blank_tab, open_tab, wait }
 
 import ../drawing/leaf
 import ../helpers {
-  can_see_the_focus, open_with, plant_shown, saved_notebook, skip_round, sprig_shown,
+  can_see_the_focus, open_with, plant_shown, right_uses, saved_notebook, skip_round, sprig_shown,
 }
+import ../rules/glossary { Term }
 import ../rules/notebook { Notebook, Usage }
 import ../rules/sprig { Sprig }
 
@@ -31,6 +32,8 @@ const to_moort: List<Text> = [
   "Leaves ovate, obovate or orbicular",
   "Leaves orbicular",
 ]
+
+const neither_fits: Text = `If neither lead fits, go back, or press "I don't know".`
 
 fn start_key_round(tab: BrowserTab) {
   tab.click("Key")
@@ -62,7 +65,8 @@ test "she can go back from a wrong lead, and keying out Jarrah ticks it and note
   tab = open_key_round(:jarrah)
   expect tab.is_disabled("Back")
   tab.click("Leaves opposite or whorled")
-  expect tab.texts(css("#couplet > *")) == ["Couplet 13", "Leaves opposite", "Leaves whorled"]
+  expect tab.texts(css("#couplet > *"))
+    == ["Couplet 13", "Leaves opposite", "Leaves whorled", neither_fits]
   expect tab.texts(css(".trail li")) == ["1 Leaves opposite or whorled"]
   tab.click("Back")
   follow(tab, to_jarrah)
@@ -96,6 +100,44 @@ test "until Check, the page says the same whichever plant was drawn" {
   }
 
   expect seen[0].size == 10 and seen[0] == seen[1]
+}
+
+test "every couplet says what to do if neither lead fits, until she reaches a plant" {
+  tab = open_key_round(each(Plant.jarrah, Plant.rice_flower))
+  for lead in to_jarrah {
+    expect tab.is_visible(neither_fits)
+    tab.click(lead)
+  }
+
+  expect not tab.is_visible(neither_fits)
+  tab.click("Back")
+  expect tab.is_visible(neither_fits)
+  tab.click("I don't know")
+  expect not tab.is_visible(neither_fits)
+}
+
+test "a key round draws nothing hard, even when all twenty words agree so far" {
+  tab = open_with(
+    right_uses(Term.all),
+    rounds_done: 9,
+    ticked: Plant.all.filter(it => it != :karri_oak),
+  )
+  sprig = sprig_shown(tab)
+  expect 53 <= sprig.width <= 84 and 23 <= sprig.widest <= 31
+  expect 38 <= sprig.depth <= 52 and 113 <= sprig.tip <= 140
+  follow(tab, to_karri_oak)
+  tab.click(each("Check", "I don't know"))
+  expect not tab.screen().contains("hard")
+}
+
+test "Back stays where it is when she reaches a plant, in any window" {
+  set_time_limit(120s)
+  tab = open_key_round(:jarrah)
+  tab.resize(each(320, 340, 390, 900, 1280), 700)
+  height = tab.bounding_box(css("#couplet")).height
+  for lead in to_moort { tab.press_in(lead, "enter") }
+
+  expect tab.bounding_box(css("#couplet")).height == height
 }
 
 test "a key round that she asks for takes the unfinished round's number" {
