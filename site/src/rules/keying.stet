@@ -7,7 +7,7 @@ import ./key {
   Lead, Place, Side, only_the_way_has_its_word, the_way_goes_on, the_way_is_the_only_one, way_to,
 }
 import ./plants { Plant }
-import ./specimen { Specimen, forgives_a_misjudgment }
+import ./specimen { Specimen, forgives_a_misjudgment, is_usual_setting }
 import ./sprig { Dial, Feature, Sprig }
 
 pub type Keying {
@@ -18,6 +18,10 @@ pub type Keying {
   // The sprig that's drawn has each of its plant's words.
   claim every feature: Feature {
     term_of(@specimen.sprig, feature) == @plant.term_for(feature)
+  }
+  // It's never drawn hard.
+  claim every dial: Dial {
+    is_usual_setting(@plant.term_for(dial.feature), dial, @specimen.sprig.at(dial))
   }
   // She begins at couplet 1, and each lead is from the couplet that the last one sent her to.
   claim every at in 0..@taken.size { place_after(@taken[..at]) == :couplet(@taken[at].couplet) }

@@ -98,13 +98,32 @@ pub fn Specimen.hardened(self, words: [Term], edit rng: Rng) -> Specimen {
     }
   }
 
-  var sprig = @sprig
-  for dial in Dial.all {
-    term = term_of(@sprig, dial.feature)
-    if words.has(term) and rng.choice(hard_settings(term, dial)) is some(setting) {
-      sprig = sprig.turned(dial, setting)
-    }
+  sprig = Sprig {
+    width: @setting_for(:width, words, edit rng),
+    widest: @setting_for(:widest, words, edit rng),
+    depth: @setting_for(:depth, words, edit rng),
+    teeth: @setting_for(:teeth, words, edit rng),
+    tip: @setting_for(:tip, words, edit rng),
+    leaves: @setting_for(:leaves, words, edit rng),
   }
 
-  Specimen.near(sprig)
+  proof is_in_heartland(term_of(@sprig, :shape), sprig)
+  proof is_in_heartland(term_of(@sprig, :edge), sprig)
+  proof is_in_heartland(term_of(@sprig, :tip), sprig)
+  proof is_in_heartland(term_of(@sprig, :arrangement), sprig)
+  Specimen { sprig }
+}
+
+fn Specimen.setting_for(self, dial: Dial, hard_words: [Term], edit rng: Rng) -> Int {
+  spec word = term_of(@sprig, dial.feature)
+  claim heartland(word, dial).has(result)
+  claim if hard_words.has(word) and can_be_hard(word) and stated(word, dial) != dial.range {
+    is_hard_setting(word, dial, result)
+  } else {
+    result == @sprig.at(dial)
+  }
+
+  term = term_of(@sprig, dial.feature)
+  if not hard_words.has(term) { return @sprig.at(dial) }
+  rng.choice(hard_settings(term, dial)) else @sprig.at(dial)
 }
