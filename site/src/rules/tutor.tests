@@ -158,6 +158,7 @@ test "a misuse that no sprig between can clear is asked about once, and goes as 
   }
 
   // How soon the word comes up is chance. Over 1,000 seeds it takes 29 rounds, and at most 66.
+  expect rounds_taken.count(rounds => rounds > 60) <= 1
   expect rounds_taken.sum() <= 35 * rounds_taken.size
 }
 
