@@ -58,6 +58,15 @@ pub fn open_with(usages: [Usage], rounds_done: Size = 6, ticked: [Plant] = []) -
   tab
 }
 
+// Opens the page on a phone's touch screen, with nothing saved.
+pub fn open_on_a_phone() -> BrowserTab {
+  tab = open_blank_tab()
+  tab.add_touch_screen()
+  tab.resize(390, 664)
+  tab.visit("/")
+  tab
+}
+
 // Whether the control that has the focus is in the window, and clear of what stays put over it.
 pub fn can_see_the_focus(tab: BrowserTab, window_height: Int) -> Bool {
   focused = tab.bounding_box(css(":focus"))
