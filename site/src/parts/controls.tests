@@ -11,8 +11,9 @@ fn slide(tab: BrowserTab, slider: Str, share: F64, offsets: [(F64, F64)]) {
   track = tab.bounding_box(slider)
   (x, y) = (track.width * share, track.height / 2.0)
   tab.finger_down(slider, x, y)
+  top = tab.bounding_box(slider).y
   for (right, down) in offsets {
-    scrolled = track.y - tab.bounding_box(slider).y
+    scrolled = top - tab.bounding_box(slider).y
     tab.finger_move(slider, x + right, y + down + scrolled)
   }
 }
@@ -66,7 +67,7 @@ const swipes: List<List<(F64, F64)>> = [
   [(0.0, -60.0)],
   [(0.0, 60.0)],
   [(10.0, 0.0), (10.0, -60.0)],
-  [(-40.0, -40.0)],
+  [(-39.0, -40.0)],
   [(0.0, -30.0), (70.0, -30.0)],
 ]
 
@@ -85,7 +86,7 @@ test "no swipe that scrolls moves any dial, even for a moment, in a round or on 
   }
 }
 
-test "nor does a finger that joins a scroll, or a touch that's interrupted" {
+test "nor does a finger that joins a scroll or stops one, or a touch that's interrupted" {
   tab = open_on_a_phone()
   before = (tab.screen(), settings(tab))
   tab.finger_down(css("#question"), 20.0, 10.0, finger: 2)
@@ -93,6 +94,11 @@ test "nor does a finger that joins a scroll, or a touch that's interrupted" {
   slide(tab, "Leaf width", 0.7, [])
   tab.finger_up()
   tab.finger_up(finger: 2)
+  expect (tab.screen(), settings(tab)) == before
+
+  slide(tab, "Leaf width", 0.7, [])
+  tab.scroll_by(css("#question"), 0.0, 10.0)
+  tab.finger_up()
   expect (tab.screen(), settings(tab)) == before
 
   slide(tab, "Leaf width", 0.7, [])
