@@ -2,6 +2,7 @@ import site
 import widgets/dialog
 import widgets/tabs
 
+import ./parts/double_click
 import ./screens/explore { Explore }
 import ./screens/glossary_page { GlossaryPage }
 import ./screens/key_page { KeyPage }
@@ -27,7 +28,7 @@ table Screen | label: Str {
 var screen = Screen.practise
 
 view Page() {
-  <div class="page">
+  <div class="page" on.pointerup={double_click.note_release(event)}>
     <header class="masthead">
       <h1>"Leaves " <em>"from their descriptions"</em></h1>
       <tabs.Tabs

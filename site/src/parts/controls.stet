@@ -1,6 +1,7 @@
 // The sliders that shape a sprig. There's one for each dial, and it spans the dial's whole range.
 import ../rules/sprig { Dial, Sprig }
 import ../wording
+import ./double_click { FirstClick }
 
 pub view Controls(sprig: Sprig, on.change: Sprig) {
   <div class="controls">
@@ -35,12 +36,14 @@ view Slider(dial: Dial, setting: Int, on.turn: Int, ...input) {
   var is_holding_back = false
   var held: Int? = none
   var landing = PointerEvent {}
+  var first_click = FirstClick()
 
   fn hear(wanted: Int) {
     if @is_holding_back { @held = wanted } else { on.turn(wanted) }
   }
 
   fn let_through() {
+    if not @is_holding_back or @first_click.is_repeated_by(@landing) { return }
     if @held is some(wanted) { on.turn(wanted) }
     stop_holding_back()
   }
@@ -58,6 +61,7 @@ view Slider(dial: Dial, setting: Int, on.turn: Int, ...input) {
     aria-valuetext={wording.reading(dial, setting)}
     value={setting}
     on.input={hear(value)}
+    on.mousedown={if @first_click.is_repeated_by(event) { event.prevent_default() }}
     on.pointerdown={@landing = event}
     on.touchstart={@is_holding_back = true}
     on.pointermove={if went_sideways(@landing, event) { let_through() }}

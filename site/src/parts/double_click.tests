@@ -25,7 +25,9 @@ test "a double click on Next sprig leaves round 16 untouched, and a click a seco
     // Every dial begins where one of the glossary's examples has it.
     sprig = sprig_shown(tab)
     expect Dial.all.all(dial => Term.all.any(term => example(term).at(dial) == sprig.at(dial)))
-    if tab.count(css("#dial-tip:hover")) == 0 { continue }
+
+    // A slider also counts as hovered when its label is.
+    if tab.count(css("label:not(:hover) + #dial-tip:hover")) == 0 { continue }
 
     times_over_a_slider += 1
     wait(1s)

@@ -6,6 +6,7 @@ import ../drawing/blade
 import ../drawing/curve { Point, point }
 import ../drawing/leaf
 import ../rules/sprig { Sprig }
+import ./double_click { FirstClick }
 import ./pictures { leaf_frame }
 
 // The pointer that holds the grip, and how far from the grip's middle it took hold.
@@ -13,10 +14,11 @@ data Hold { pointer: Int, offset: Point }
 
 pub view Grip(sprig: Sprig, on.change: Sprig) {
   var hold: Hold? = none
+  var first_click = FirstClick()
   live place = blade.widest_point(sprig)
 
   fn take_hold(event: PointerEvent) {
-    if event.button != 0 { return }
+    if event.button != 0 or @first_click.is_repeated_by(event) { return }
     at = on_leaf(event) else return
     @hold = Hold { pointer: event.id, offset: at - @place }
   }
@@ -35,6 +37,7 @@ pub view Grip(sprig: Sprig, on.change: Sprig) {
     style.left="{100.0 * (@place.x * leaf.length - leaf_frame.left) / leaf_frame.width}%"
     style.top="{100.0 * (-@place.y * leaf.length - leaf_frame.top) / leaf_frame.height}%"
     on.pointerdown={take_hold(event)}
+    on.mousedown={if @first_click.is_repeated_by(event) { @hold = none }}
     on.pointermove={drag(event)}
     on.pointerup={@hold = none}
     on.pointercancel={@hold = none}
