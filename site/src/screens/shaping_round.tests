@@ -1,7 +1,7 @@
 import test_tabs { BrowserTab, css, open_tab }
 
 import ../drawing/leaf
-import ../helpers { open_with }
+import ../helpers { open_with, sprig_shown }
 import ../rules/notebook { Usage }
 
 with test_tabs
@@ -51,6 +51,25 @@ test "an untouched sprig can't be checked" {
   expect tab.is_disabled("Check")
   tab.type("Leaf width", "20")
   expect not tab.is_disabled("Check")
+}
+
+fn move_away_and_back(tab: BrowserTab, slider: Str, away: Int) {
+  began = tab.value(slider)
+  tab.type(slider, "{away}")
+  tab.type(slider, began)
+}
+
+test "she can give the leaf that the round began with, by moving one of its sliders away and back" {
+  tab = open_tab("/")
+  move_away_and_back(tab, "Tip", 120)
+  expect tab.is_disabled("Check")
+
+  move_away_and_back(tab, "Leaf width", 50)
+  expect sprig_shown(tab) == Sprig { width: 44, widest: 50 } and tab.is_enabled("Check")
+  tab.click("Check")
+  expect tab.is_visible("That doesn't fit the description.")
+  tab.click("Your meanings")
+  expect tab.texts(css("#word-lanceolate small")) == ["used for elliptic"]
 }
 
 test "someone who doesn't know is shown a sprig that fits" {
