@@ -30,7 +30,7 @@ fn deal() -> Round {
 
 pub fn reshape(sprig: Sprig) {
   if @stage != :open { return }
-  if edit @round is :shaping(shaping) { shaping.sprig = sprig }
+  if edit @round is :shaping(shaping) { shaping.reshape(sprig) }
 }
 
 pub fn choose(term: Term) {

@@ -234,14 +234,14 @@ fn Round.note_answer(self, edit notebook: Notebook) {
 
 test "only a feature that's both described and shaped is evidence" {
   var round = Shaping(:jarrah, [:shape, :tip], 0)
-  round.sprig = round.sprig.turned(:tip, 200).turned(:depth, 30)
+  round.reshape(round.sprig.turned(:tip, 200).turned(:depth, 30))
   expect Round.shaping(round).usages() == [Usage { term: :acuminate, sprig: round.sprig }]
 }
 
 test "moving the tooth slider of a smooth edge isn't evidence" {
   var round = Shaping(:bitterbush, [:edge], 0)
   expect round.description.says(:serrate) and round.sprig.depth == 0
-  round.sprig = round.sprig.turned(:teeth, 100)
+  round.reshape(round.sprig.turned(:teeth, 100))
   expect Round.shaping(round).usages() == [] and not round.is_ready()
 }
 

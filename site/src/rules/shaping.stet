@@ -9,7 +9,7 @@ pub type Shaping {
   pub readonly plant: Plant,
   pub readonly description: Description,
   start: Sprig,
-  pub sprig: Sprig,
+  pub readonly sprig: Sprig,
 }
   // No word is got right by leaving the sprig as it was.
   claim every term: Term {
@@ -42,6 +42,13 @@ fn rival(term: Term, variation: u8) -> Term {
   others[Int(variation) % others.size]
 }
 
+// What the sliders and the ring do.
+pub fn Shaping.reshape(edit self, to: Sprig) {
+  claim @sprig == to and @description == old @description and @plant == old @plant
+
+  @sprig = to
+}
+
 // Whether the learner has changed this feature since the round began.
 pub fn Shaping.has_shaped(self, feature: Feature) -> Bool {
   spec is_still_smooth = feature == :edge and @start.depth == 0 and @sprig.depth == 0
@@ -67,11 +74,25 @@ pub fn Shaping.is_ready(self) -> Bool {
   Feature.all.any(it => @description.term_for(it) is not none and @has_shaped(it))
 }
 
+// Any sprig can be her answer for every feature at once, even the one that the round began with.
+pub proof fn any_sprig_can_be_given(round: Shaping, away: Sprig, answer: Sprig) {
+  require every dial: Dial { away.at(dial) != answer.at(dial) }
+
+  spec given = reshaped(reshaped(round, away), answer)
+  claim given.sprig == answer and every feature: Feature { given.has_shaped(feature) }
+  claim given.is_ready() == any term: Term { round.description.says(term) }
+}
+
+fn reshaped(take round: Shaping, to: Sprig) -> Shaping {
+  round.reshape(to)
+  round
+}
+
 test "a round is ready once a described feature has been changed" {
   var round = Shaping(:jarrah, [:shape], 0)
-  round.sprig = round.sprig.turned(:tip, 20)
+  round.reshape(round.sprig.turned(:tip, 20))
   expect not round.is_ready()
-  round.sprig = round.sprig.turned(:widest, 21)
+  round.reshape(round.sprig.turned(:widest, 21))
   expect round.is_ready()
 }
 

@@ -16,14 +16,14 @@ test "moving a slider counts as shaping exactly when that slider does something 
   for dial in Dial.all {
     ends = [dial.range.low, dial.range.high].map(end => start.turned(dial, end))
     for moved in ends.filter(it => it != start) {
-      round.sprig = moved
+      round.reshape(moved)
       expect round.has_shaped(dial.feature) == not look_alike(ends[0], ends[1])
     }
   }
 }
 
 fn turn(edit round: Shaping, dial: Dial, settings: [Int]) {
-  for setting in settings { round.sprig = round.sprig.turned(dial, setting) }
+  for setting in settings { round.reshape(round.sprig.turned(dial, setting)) }
 }
 
 test "an arrangement that's put back is hers, and so is a smooth edge once she has tried cutting it" {

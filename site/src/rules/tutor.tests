@@ -86,7 +86,7 @@ fn play(edit notebook: Notebook, edit rng: Rng, rounds: Int, belief: fn(Term) ->
     var round = next_round(notebook, edit rng), has_guessed = false
     match edit round {
       :shaping(it) => for term in it.description.terms() {
-        it.sprig = it.sprig.grafted(term.feature, example(belief(term)))
+        it.reshape(it.sprig.grafted(term.feature, example(belief(term))))
       }
       :naming(it) => for feature in Feature.all { it.choose(belief(term_of(it.sprig(), feature))) }
       :keying(it) => {
@@ -175,7 +175,7 @@ test "someone who goes on swapping two words loses no plain misuse, but by five 
       :shaping(it) => for term in it.description.terms() {
         for dial in term.feature.dials() {
           range = stated(swapping(one, other, term), dial)
-          it.sprig = it.sprig.turned(dial, rng.between(range.low, range.high))
+          it.reshape(it.sprig.turned(dial, rng.between(range.low, range.high)))
         }
       }
       :naming(it) => for feature in Feature.all {
@@ -208,11 +208,11 @@ fn answer_stretching(edit round: Round, term: Term, limit: Sprig, edit rng: Rng)
   dials = term.feature.dials()
   match edit round {
     :shaping(it) => for described in it.description.terms() {
-      it.sprig = it.sprig.grafted(described.feature, example(described))
+      it.reshape(it.sprig.grafted(described.feature, example(described)))
       if described == term {
         for dial in dials {
           hers = stretch(term, limit, dial)
-          it.sprig = it.sprig.turned(dial, rng.between(hers.low, hers.high))
+          it.reshape(it.sprig.turned(dial, rng.between(hers.low, hers.high)))
         }
       }
     }
