@@ -32,6 +32,19 @@ test "a drag past the midrib and the tip stops at the ends of the dials" {
   expect sprig_shown(tab) == Sprig { width: 4, widest: 80 }
 }
 
+test "the grip makes the shape hers if it's moved and put back, but not if it's only held" {
+  tab = open_tab("/")
+  point_on_leaf(tab, 22.0, 50.0)
+  tab.pointer_down()
+  point_on_leaf(tab, 22.1, 50.1)
+  expect tab.is_disabled("Check")
+
+  point_on_leaf(tab, 10.0, 30.0)
+  point_on_leaf(tab, 22.0, 50.0)
+  tab.pointer_up()
+  expect sprig_shown(tab) == Sprig {} and tab.is_enabled("Check")
+}
+
 test "there's no grip once the sprig has been marked" {
   tab = open_tab("/")
   tab.type("Leaf width", "20")

@@ -8,12 +8,14 @@ import ./sprig { Dial, Feature, Sprig }
 pub type Shaping {
   pub readonly plant: Plant,
   pub readonly description: Description,
-  start: Sprig,
   pub readonly sprig: Sprig,
+  // The features that she has moved a dial of, even if she has put it back.
+  shaped: List<Feature> = [],
 }
-  // No word is got right by leaving the sprig as it was.
+  // No word is got right by leaving the sprig as it was, so a word that she has right always
+  // counts.
   claim every term: Term {
-    if @description.says(term) { not term.covers(@start) }
+    if @description.says(term) and term.covers(@sprig) { @shaped.has(term.feature) }
   }
 
 // `variation` chooses among the sprigs that the round could start from.
@@ -22,16 +24,16 @@ pub fn Shaping.new(plant: Plant, features: [Feature], variation: u8) -> Shaping 
     result.description.says(term) == (plant.shows(term) and features.has(term.feature))
   }
 
-  // Nothing counts as hers until she changes it.
+  // Nothing counts as hers until she moves it.
   claim every feature: Feature { not result.has_shaped(feature) }
 
   description = plant.description(features)
-  start = Sprig.from_dials(dial => match description.term_for(dial.feature) {
+  sprig = Sprig.from_dials(dial => match description.term_for(dial.feature) {
     some(term) => example(rival(term, variation)).at(dial)
     none => Sprig {}.at(dial)
   })
 
-  Shaping { plant, description, start, sprig: start }
+  Shaping { plant, description, sprig }
 }
 
 // Another term for the same feature.
@@ -46,25 +48,21 @@ fn rival(term: Term, variation: u8) -> Term {
 pub fn Shaping.reshape(edit self, to: Sprig) {
   claim @sprig == to and @description == old @description and @plant == old @plant
 
+  // A feature becomes hers when one of its dials moves, unless it's an edge that stays smooth.
+  claim every feature: Feature {
+    stays_smooth = feature == :edge and (old @sprig).depth == 0 and to.depth == 0
+    has_moved = to.grafted(feature, old @sprig) != to
+    @has_shaped(feature) == (old @has_shaped(feature) or (has_moved and not stays_smooth))
+  }
+
+  moved = Dial.all.filter(dial => to.at(dial) != @sprig.at(dial) and not to.is_idle(dial))
+  @shaped = Feature.all.filter(it => @shaped.has(it) or moved.any(dial => dial.feature == it))
   @sprig = to
 }
 
-// Whether the learner has changed this feature since the round began.
-pub fn Shaping.has_shaped(self, feature: Feature) -> Bool {
-  spec is_still_smooth = feature == :edge and @start.depth == 0 and @sprig.depth == 0
-  claim result == (@sprig.grafted(feature, @start) != @sprig and not is_still_smooth)
+pub fn Shaping.has_shaped(self, feature: Feature) -> Bool { @shaped.has(feature) }
 
-  // So a word that she has got right always counts.
-  claim every term: Term {
-    if term.feature == feature and @description.says(term) and term.covers(@sprig) { result }
-  }
-
-  Dial.all.any(dial => {
-    dial.feature == feature and not @sprig.is_idle(dial) and @sprig.at(dial) != @start.at(dial)
-  })
-}
-
-// There's nothing to check until a described feature has been changed.
+// There's nothing to check until she has shaped a described feature.
 pub fn Shaping.is_ready(self) -> Bool {
   // That never stands in the way of a sprig that fits.
   claim every term: Term {

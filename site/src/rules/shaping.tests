@@ -11,13 +11,12 @@ fn look_alike(one: Sprig, other: Sprig) -> Bool {
 }
 
 test "moving a slider counts as shaping exactly when that slider does something to the drawing" {
-  var round = Shaping(Plant.all[each(0..Plant.all.size)], Feature.all, u8(each(0..6)))
-  start = round.sprig
+  dealt = Shaping(Plant.all[each(0..Plant.all.size)], Feature.all, u8(each(0..6)))
+  start = dealt.sprig
   for dial in Dial.all {
     ends = [dial.range.low, dial.range.high].map(end => start.turned(dial, end))
     for moved in ends.filter(it => it != start) {
-      round.reshape(moved)
-      expect round.has_shaped(dial.feature) == not look_alike(ends[0], ends[1])
+      expect reshaped(dealt, moved).has_shaped(dial.feature) == not look_alike(ends[0], ends[1])
     }
   }
 }

@@ -37,7 +37,7 @@ pub view ShapingRound(round: Shaping) {
             if session.round_number == 1 {
               "Shape the leaf that the word brings to mind, even if it's a guess. That's how the page learns what you think it means. "
             }
-            "Change a described feature before you check. Anything that's left out is up to you."
+            "Change a described feature before you check. If it already looks right, move its slider away and back. Anything that's left out is up to you."
           </p>
         }
         :checked => <Marks description={round.description} sprig={round.sprig}/>

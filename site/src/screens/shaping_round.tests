@@ -61,6 +61,7 @@ fn move_away_and_back(tab: BrowserTab, slider: Str, away: Int) {
 
 test "she can give the leaf that the round began with, by moving one of its sliders away and back" {
   tab = open_tab("/")
+  expect tab.has_text(css(".hint"), "If it already looks right, move its slider away and back.")
   move_away_and_back(tab, "Tip", 120)
   expect tab.is_disabled("Check")
 
