@@ -7,18 +7,51 @@ pub fn widest_point(sprig: Sprig) -> Point {
   point(F64(sprig.width) / 200.0, F64(sprig.widest) / 100.0)
 }
 
-// From the base up to the widest point. A broad base is rounded, and a long one is a wedge.
+// How far an elliptic leaf's widths, a quarter of the way from each end, may differ. It's a share
+// of the full width. With much more, the leaf looks widest toward one end, wherever it really is.
+const most_lean = 0.08
+
+// From the base up to the widest point. An elliptic leaf's base is filled out or tapered, as far as
+// it takes to balance the other end.
 pub fn lower_half(sprig: Sprig) -> List<Point> {
+  (usual, widest) = (usual_base(sprig), widest_point(sprig))
+  if ovalness(sprig) == 0.0 { return usual }
+
+  (lower, upper) = (half_width_at(usual, 0.25), half_width_at(upper_half(sprig), 0.75))
+  wanted = lower.clamp(upper - most_lean * widest.x, upper + most_lean * widest.x)
+  if wanted == lower { return usual }
+
+  utmost = if wanted > lower {
+    base(sprig, point(widest.x * 0.65, widest.y * 0.02), point(widest.x, widest.y * 0.5))
+  } else {
+    base(sprig, point(widest.x * 0.3, widest.y * 0.26), point(widest.x, widest.y * 0.84))
+  }
+
+  share = ((wanted - lower) / (half_width_at(utmost, 0.25) - lower)).clamp(0.0, 1.0)
+  List.filled_by(usual.size, at => usual[at].toward(utmost[at], share * ovalness(sprig)))
+}
+
+// A broad base is rounded, and a long one is a wedge.
+fn usual_base(sprig: Sprig) -> List<Point> {
   widest = widest_point(sprig)
   roundness = min(widest.x / widest.y, 1.0)
   heel = point(widest.x * mix(0.3, 0.4, roundness), widest.y * mix(0.24, 0.02, roundness))
   hip = point(widest.x, widest.y * mix(0.76, 0.6, roundness))
-  spline([
-    point(0.0, 0.0),
+  base(
+    sprig,
     heel.toward(point(widest.x * 0.7, 0.05), strappiness(sprig)),
     hip.toward(point(widest.x, widest.y * 0.5), strappiness(sprig)),
-    widest,
-  ])
+  )
+}
+
+fn base(sprig: Sprig, heel: Point, hip: Point) -> List<Point> {
+  spline([point(0.0, 0.0), heel, hip, widest_point(sprig)])
+}
+
+fn half_width_at(outline: [Point], height: F64) -> F64 {
+  next = outline.find_where(it => it.y > height) else panic("the outline stops short")
+  (from, to) = (outline[next - 1], outline[next])
+  mix(from.x, to.x, (height - from.y) / (to.y - from.y))
 }
 
 // From the widest point up to the tip.
@@ -36,6 +69,19 @@ pub fn upper_half(sprig: Sprig) -> List<Point> {
 // The narrowest leaves have parallel sides, like a strap.
 fn strappiness(sprig: Sprig) -> F64 { ramp(F64(sprig.width), 17.0, 8.0) }
 
+// This is 1 on an elliptic leaf that's clear of the borders, and fades to 0 where other words
+// begin.
+fn ovalness(sprig: Sprig) -> F64 {
+  (width, off_centre) = (F64(sprig.width), F64(sprig.widest - 50).abs())
+  ramp(off_centre, 10.0, 4.0) * ramp(width, 12.0, 17.0) * ramp(width, 80.0, 72.0)
+}
+
+// A broad oval with a sharp tip would narrow too soon for any base to balance it. So it has a
+// shorter neck, and fuller shoulders.
+fn swell(sprig: Sprig) -> F64 {
+  ovalness(sprig) * ramp(F64(sprig.width), 24.0, 72.0) * ramp(F64(sprig.tip), 112.0, 45.0)
+}
+
 fn curve_to_tip(sprig: Sprig, tip_y: F64) -> List<Point> {
   widest = widest_point(sprig)
   tip = point(0.0, tip_y)
@@ -49,7 +95,8 @@ fn curve_to_tip(sprig: Sprig, tip_y: F64) -> List<Point> {
 
   // A shoulder that's close to the neck makes the corner of a squared-off tip. One that stands out
   // from the line between the flank and the neck hollows the sides of a drawn-out tip.
-  bulge = point(widest.x * 0.07 * bluntness(sprig) * (1.0 - squareness(sprig)), 0.0)
+  fill = 0.07 * bluntness(sprig) * (1.0 - squareness(sprig)) + 0.08 * swell(sprig)
+  bulge = point(widest.x * fill, 0.0)
   plain = flank.toward(neck, max(mix(0.55, 0.94, squareness(sprig)), 1.0 - slack)) + bulge
   hollow = point(widest.x * 0.62, max(neck.y - widest.x * 1.1, mix(flank.y, neck.y, 0.62)))
   shoulder = plain.toward(hollow, fineness(sprig))
@@ -72,7 +119,7 @@ pub fn to_neck(sprig: Sprig) -> Point {
   length =
     min(widest.x * spread / half_angle.sin(), (1.0 - widest.y) * 0.42 / half_angle.cos().abs())
 
-  point(half_angle.sin(), -half_angle.cos()) * length
+  point(half_angle.sin(), -half_angle.cos()) * length * mix(1.0, 0.45, swell(sprig))
 }
 
 fn fineness(sprig: Sprig) -> F64 { ramp(F64(sprig.tip), 56.0, 32.0) }
