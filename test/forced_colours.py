@@ -74,7 +74,7 @@ class Tab:
     def settle(self):
         self.run("""async () => {
           for (const _ of [1, 2]) await new Promise(requestAnimationFrame)
-          document.getAnimations().forEach(it => it.finish())
+          document.getAnimations().forEach(it => it.cancel())
         }""")
 
     def click(self, *labels):
@@ -164,6 +164,75 @@ def look_at_a_naming_round(tab, theme):
             yield f"the ground of {word} should stand out, as the legend shows"
 
 
+# How each element and its ::before are painted. `ground` is what's behind it, and `fill` is that
+# with its own background on top.
+SURVEY = """() => {
+  const pen = new OffscreenCanvas(1, 1).getContext('2d', { willReadFrequently: true })
+  const mixed = colours => {
+    for (const colour of colours) { pen.fillStyle = colour; pen.fillRect(0, 0, 1, 1) }
+    return [...pen.getImageData(0, 0, 1, 1).data.slice(0, 3)]
+  }
+  const layers = it => it ? [...layers(it.parentElement), getComputedStyle(it).backgroundColor] : ['white']
+  const survey = (it, name, style, under, isEmpty, words) => ({
+    name, isEmpty,
+    ground: mixed(under),
+    fill: mixed([...under, style.backgroundColor]),
+    edges: ['borderTop', 'borderBottom', 'outline']
+      .filter(edge => style[edge + 'Style'] != 'none')
+      .map(edge => mixed([...under, style[edge + 'Color']])),
+    // The browser draws the page's colour behind any text whose colours it forces.
+    text: words && [mixed([style.color]), mixed(style.forcedColorAdjust == 'none'
+      ? [...under, style.backgroundColor] : layers(document.documentElement))],
+    isChosen: it.matches(':has(> :checked), [aria-pressed=true], [aria-selected=true], .chosen'),
+  })
+  return [...document.querySelectorAll('.page :not(svg, svg *, input)')]
+    .filter(it => it.checkVisibility())
+    .flatMap(it => {
+      const name = `${it.localName}.${it.classList[0] ?? ''}`, before = getComputedStyle(it, '::before')
+      const words = [...it.childNodes].some(node => node.data?.trim() && node instanceof Text)
+      const own = survey(it, name, getComputedStyle(it), layers(it.parentElement),
+        !it.textContent && !it.querySelector('svg'), words || null)
+      return before.content != '""' ? [own]
+        : [own, { ...survey(it, name + '::before', before, layers(it), true, null), isChosen: false }]
+    })
+}"""
+
+# The rounds that she has done, and what she presses to reach each state of each screen.
+SCREENS = [
+    (0, []),
+    (0, ["I don't know"]),
+    (5, ["ovate"]),
+    (5, ["ovate", "Check"]),
+    (9, ["Leaves alternate"]),
+    (9, ["I don't know"]),
+    (5, ["Key", "lobed"]),
+    *((5, ["Your meanings", word]) for word in ["linear", "ovate", "lobed", "acute", "whorled"]),
+    (5, ["Your meanings", "Start afresh"]),
+    (5, ["Glossary"]),
+    (5, ["Explore"]),
+]
+
+
+def look_at_every_screen(tab, theme):
+    """Yields each mark, choice or text that forced colours hide, wherever it is."""
+    for rounds_done, presses in SCREENS:
+        tab.set_colours(theme, is_forced=False)
+        tab.open_with(USAGES, rounds_done)
+        tab.click(*presses)
+        ordinary = tab.run(SURVEY)
+        tab.set_colours(theme, is_forced=True)
+        for usual, forced in zip(ordinary, tab.run(SURVEY), strict=True):
+            is_filled = contrast(forced["fill"], forced["ground"]) >= PLAIN
+            is_outlined = any(contrast(it, forced["ground"]) >= PLAIN for it in forced["edges"])
+            is_a_mark = usual["isEmpty"] and usual["fill"] != usual["ground"]
+            if is_a_mark and not (is_filled or is_outlined):
+                yield f"{forced['name']} disappears"
+            if forced["isChosen"] and not is_filled:
+                yield f"{forced['name']} doesn't look chosen"
+            if forced["text"] and contrast(*forced["text"]) < READABLE:
+                yield f"the text of {forced['name']} can't be read"
+
+
 def main():
     chromium = os.environ.get("CHROME_PATH") or os.environ.get("CHROME") or shutil.which("chromium")
     handler = functools.partial(QuietHandler, directory=os.environ["SITE"])
@@ -174,7 +243,8 @@ def main():
                   f"http://127.0.0.1:{server.server_port}/")
         try:
             faults = {f"{theme}: {fault}" for theme in ["light", "dark"]
-                      for look in [look_at_a_naming_round] for fault in look(tab, theme)}
+                      for look in [look_at_a_naming_round, look_at_every_screen]
+                      for fault in look(tab, theme)}
         finally:
             tab.close()
 
