@@ -192,8 +192,8 @@ SURVEY = """() => {
       const words = [...it.childNodes].some(node => node.data?.trim() && node instanceof Text)
       const own = survey(it, name, getComputedStyle(it), layers(it.parentElement),
         !it.textContent && !it.querySelector('svg'), words || null)
-      return before.content != '""' ? [own]
-        : [own, { ...survey(it, name + '::before', before, layers(it), true, null), isChosen: false }]
+      const isDrawn = before.content == '""'
+      return [own, { ...survey(it, name + '::before', before, layers(it), isDrawn, null), isChosen: false }]
     })
 }"""
 

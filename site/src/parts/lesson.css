@@ -58,3 +58,8 @@ figcaption { font: italic 0.85rem var(--font-heading) }
   font-size: 0.9rem;
   line-height: 1.35;
 }
+
+@media (forced-colors: active) {
+  .track { outline: 1px solid CanvasText }
+  .band { background: Highlight }
+}

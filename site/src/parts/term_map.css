@@ -60,3 +60,11 @@ figcaption span { display: flex; align-items: center; gap: 0.4rem }
 figcaption span::before { content: ""; width: 1.3rem; height: 0.8rem }
 .glossary-key::before { background: color-mix(in srgb, var(--leaf) 38%, var(--paper)) }
 .her-key::before { border: 2px dashed var(--pencil); border-radius: 4px }
+
+@media (forced-colors: active) {
+  .chosen, .glossary-key::before { background: Highlight }
+
+  /* Her outline's dashes would be lost on the shading, so they get a strip of the page's colour. */
+  .hers { forced-color-adjust: none; isolation: isolate; outline-color: CanvasText; background: none; box-shadow: none }
+  .hers::before { content: ""; position: absolute; z-index: -1; inset: -10px; border: 4px solid Canvas }
+}

@@ -37,3 +37,9 @@ h3 { margin: 1rem 0 0.35rem; font-family: var(--font-sans) }
 @media (max-width: 54rem) {
   .meanings { grid-template-columns: minmax(0, 1fr) }
 }
+
+/* Stet's look stops forcing the colours of a pressed button, so ours have to give way here. */
+@media (forced-colors: active) {
+  .words button[aria-pressed=true] { border-color: Highlight; background: Highlight; color: HighlightText; box-shadow: none }
+  .words button[aria-pressed=true] small { color: inherit }
+}

@@ -28,3 +28,14 @@ input { position: absolute; inset: 0; width: 100%; height: 100%; margin: 0; opac
 label:hover { border-color: var(--primary) }
 label:has(:checked) { border-color: var(--primary); background: var(--primary); color: var(--primary-foreground) }
 label:has(:focus-visible) { outline: 2px solid var(--ring); outline-offset: 2px }
+
+/* Forced colours replace every background but the system's own. */
+@media (forced-colors: active) {
+  label:has(:checked) {
+    forced-color-adjust: none;
+    border-color: Highlight;
+    outline-color: CanvasText;
+    background: Highlight;
+    color: HighlightText;
+  }
+}
