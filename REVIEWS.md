@@ -1,5 +1,8 @@
 # Reviews
 
+Each review describes the commit that it names. The second review's three bugs, and its first two points
+for the owner, have since been fixed. README.md gives the other points as limits.
+
 ## 2027-01-09, second review, at e67d1ed
 
 **Three bugs, all in the controls.** None was found in the rules. The review before this one is below.
