@@ -42,6 +42,7 @@ view Slider(dial: Dial, setting: Int, on.turn: Int, ...input) {
     if @is_holding_back { @held = wanted } else { on.turn(wanted) }
   }
 
+  // The second tap of a double tap on a button is never let through.
   fn let_through() {
     if not @is_holding_back or @first_click.is_repeated_by(@landing) { return }
     if @held is some(wanted) { on.turn(wanted) }

@@ -81,6 +81,7 @@ pub proof fn any_sprig_can_be_given(round: Shaping, away: Sprig, answer: Sprig) 
   claim given.is_ready() == any term: Term { round.description.says(term) }
 }
 
+// `reshape` as a value, for a claim to use.
 fn reshaped(take round: Shaping, to: Sprig) -> Shaping {
   round.reshape(to)
   round
