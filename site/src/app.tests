@@ -37,6 +37,21 @@ test "two tabs with a round open in each both add to the notebook" {
   expect saved_notebook(first).usages.map(it => it.sprig.width) == [60, 70]
 }
 
+test "a saved notebook is read whole, and written back in the same form" {
+  saved = `{"usages":[{"term":"serrate","sprig":{"width":44,"widest":50,"depth":12,"teeth":50,"tip":78,"leaves":1}}],"rounds_done":11,"ticked":["rice_flower","templetonia"]}`
+  tab = open_blank_tab()
+  tab.store(:local, "notebook", saved)
+  tab.visit("/")
+  expect tab.texts(css(".eyebrow")) == ["Round 12 · Between two meanings"]
+  tab.click("I don't know")
+  expect tab.stored(:local, "notebook") == saved.replace(":11,", ":12,")
+
+  tab.click("Your meanings")
+  expect tab.texts(css("#word-serrate small")) == ["used for dentate"]
+  tab.click("Key")
+  expect tab.texts(css(".ticked .plant")) == ["Cockies' tongues", "Coastal rice flower"]
+}
+
 test "a saved sprig that no control could draw is set aside" {
   tab = open_blank_tab()
   tab.store(:local, "notebook", `{"usages":[{"term":"ovate","sprig":{"width":0}}],"rounds_done":5}`)

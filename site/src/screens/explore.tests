@@ -3,7 +3,7 @@ import test_tabs { BrowserTab, css, open_tab }
 import ../drawing/curve { point }
 import ../drawing/leaf
 import ../drawing/ruler
-import ../helpers { tip_span }
+import ../helpers { sprig_shown, tip_span }
 import ../rules/glossary { Term }
 import ../rules/sprig { Dial }
 import ../wording
@@ -34,6 +34,18 @@ test "the drawing follows the sliders" {
   drawn = Sprig { width: 46, widest: 32, depth: 40, teeth: 88, tip: 62, leaves: 5 }
   expect tab.attribute(css(".one-leaf .blade"), "d") == leaf.outline_path(drawn)
   expect tab.count(css(".sheet .node")) == 3 and tab.count(css(".sheet .placed")) == 15
+}
+
+test "Explore's sprig is apart from the round's, isn't saved, and lasts until a reload" {
+  tab = open_explore()
+  tab.type("Leaf width", "90")
+  tab.click("Practise")
+  expect sprig_shown(tab).width == 44 and tab.is_disabled("Check")
+  tab.click("Explore")
+  expect sprig_shown(tab).width == 90 and tab.stored(:local, "notebook") is none
+  tab.reload()
+  tab.click("Explore")
+  expect sprig_shown(tab).width == 46
 }
 
 test "each slider reaches every setting of its dial" {

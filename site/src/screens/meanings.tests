@@ -50,6 +50,31 @@ test "a swap is shown first, and any word's own sprigs can be seen" {
   expect tab.attribute(css(".usage.stray .blade"), "d") == leaf.outline_path(Sprig { tip: 140 })
 }
 
+test "with no swap, a stretch is shown first, then a mistake, then a word that agrees so far" {
+  linear = Usage { term: :linear, sprig: Sprig {} }
+  acute = Usage { term: :acute, sprig: Sprig { tip: 70 } }
+  blunt = Usage { term: :acute, sprig: Sprig { tip: 92 } }
+  cases: List<(List<Usage>, Text, Text)> = [
+    (
+      [linear, blunt],
+      "acute",
+      "Your “acute” reaches too far: it takes in sprigs that the glossary calls obtuse.",
+    ),
+    ([linear, acute], "linear", "You've used “linear” for what the glossary calls elliptic."),
+    (
+      [acute],
+      "acute",
+      "Each sprig here that you've called “acute” is one that the glossary would too.",
+    ),
+    ([], "linear", "There's nothing to show yet what you mean by “linear”."),
+  ]
+
+  (usages, word, sentence) = cases[each(0..cases.size)]
+  tab = open_with(usages)
+  tab.click("Your meanings")
+  expect tab.texts(css("#word dfn, .finding")) == [word, sentence]
+}
+
 test "a word in trouble can be practised at once" {
   tab = open_with(muddle)
   tab.click("Your meanings")
@@ -137,6 +162,33 @@ fn standing(tab: BrowserTab, term: Term) -> Text {
 
 fn wrong_widths(tab: BrowserTab, term: Term) -> List<Int> {
   saved_notebook(tab).usages_of(term).filter(it => not it.fits()).map(it => it.sprig.width)
+}
+
+test "a plain misuse counts against the word that she should have used, and a near miss doesn't" {
+  (width, ovate) = each((37, "no evidence yet"), (38, "you called it lanceolate"))
+  expect standing(open_with(lanceolate_at([width])), :ovate) == ovate
+}
+
+test "of two words that she gave to an ovate leaf, the glossary's first is named, in either order" {
+  usages: List<Usage> = [Term.lanceolate, :orbicular].map(term => Usage {
+    term,
+    sprig: Sprig { width: 60, widest: 30 },
+  })
+
+  tab = open_with(each(usages, usages.reversed()))
+  expect standing(tab, :ovate) == "you called it lanceolate"
+}
+
+test "a round between lists its words alphabetically, and keeps her choice while she looks one up" {
+  tab = open_with([Usage { term: :acute, sprig: Sprig { tip: 140 } }], rounds_done: 6)
+  _ = try_between(tab, :acute)
+  expect tab.texts(css(".eyebrow")) == ["Round 7 · Between two meanings"]
+  expect tab.texts(css(".choices label"))
+    == ["acuminate", "acute", "emarginate", "obtuse", "truncate"]
+  for step in ["obtuse", "Glossary", "Practise", "Check"] { tab.click(step) }
+
+  expect tab.is_visible("That's what the glossary calls it.")
+  expect standing(tab, :acute) == "no evidence yet" and standing(tab, :obtuse) == "agrees so far"
 }
 
 test "a near miss doesn't hide the broad leaves that she still calls lanceolate" {

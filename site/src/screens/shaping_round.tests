@@ -1,8 +1,9 @@
 import test_tabs { BrowserTab, css, open_tab }
 
 import ../drawing/leaf
-import ../helpers { open_with, sprig_shown }
-import ../rules/notebook { Usage }
+import ../helpers { open_with, right_uses, saved_notebook, skip_round, sprig_shown }
+import ../rules/glossary { Term }
+import ../rules/notebook { Notebook, Usage }
 
 with test_tabs
 
@@ -44,6 +45,7 @@ test "a miss is named, measured and drawn over" {
     == leaf.outline_path(Sprig { width: 23, widest: 27 })
   expect tab.attribute(css(".ghost-leaf"), "d")
     == leaf.outline_path(Sprig { width: 23, widest: 27 })
+  expect tab.is_visible("Dashed: a leaf that fits")
 }
 
 test "an untouched sprig can't be checked" {
@@ -80,6 +82,44 @@ test "someone who doesn't know is shown a sprig that fits" {
   expect tab.texts(css(".gauge b")) == ["this one: 23%", "this one: 27%"]
   expect tab.attribute(css(".one-leaf .blade"), "d")
     == leaf.outline_path(Sprig { width: 23, widest: 27 })
+}
+
+test "the sprig that she's shown keeps whatever of hers fits or is left out" {
+  (width, shown) = each(
+    (30, Sprig { width: 30, widest: 38, tip: 250 }),
+    (34, Sprig { width: 23, widest: 27, tip: 250 }),
+  )
+  tab = draw_first_round(width, 38)
+  tab.type("Tip", "250")
+  tab.click("I don't know")
+  expect sprig_shown(tab) == shown and tab.count(css(".ghost-leaf")) == 0
+  expect saved_notebook(tab) == Notebook { rounds_done: 1 }
+}
+
+test "a wrong arrangement is named and measured, and has no dashed leaf" {
+  tab = open_with(right_uses(Term.all.filter(it => it != :opposite)), rounds_done: 3)
+  while tab.texts(css("h2")) != ["Leaves opposite."] { tab.reload() }
+
+  tab.type("Leaves at a node", "5")
+  tab.click("Check")
+  expect tab.is_visible("That doesn't fit the description.")
+  expect tab.texts(css(".remark")) == ["What you drew is whorled."]
+  expect tab.texts(css(".gauge p > *")) == ["2 leaves at a node", "yours: 5"]
+  expect tab.count(css(".ghost-leaf")) == 0 and not tab.is_visible("Dashed: a leaf that fits")
+}
+
+test "only round 1's hint asks for a guess" {
+  tab = open_tab("/")
+  expect tab.texts(css(".hint"))[0].starts_with("Shape the leaf that the word brings to mind")
+  for _ in 0..3 { skip_round(tab) }
+  expect tab.texts(css(".hint"))[0].starts_with("Change a described feature before you check.")
+}
+
+test "a double click on “I don't know” shows the answer, and counts as one round" {
+  tab = open_tab("/")
+  tab.double_click("I don't know")
+  expect tab.is_visible("Here's a sprig that fits.")
+  expect saved_notebook(tab) == Notebook { rounds_done: 1 }
 }
 
 test "a double click on Check doesn't skip the answer" {
