@@ -115,7 +115,7 @@ test "someone who knows the words gets every round right, and is accused of noth
   tab.click("Key")
   expect tab.texts(css(".tally")) == ["5 of 20 keyed out"]
   tab.click("Your meanings")
-  expect tab.count(css(".troubled")) == 0 and tab.count(css(".sound")) >= 15
+  expect tab.count(css(".troubled")) == 0 and tab.count(css(".agrees")) >= 15
 }
 
 test "twenty right key rounds tick all twenty plants, and leave a full notebook's uses alone" {

@@ -35,7 +35,7 @@ path {
   background: var(--glass);
 }
 
-.ghost-leaf {
+.dashed-leaf {
   fill: none;
   stroke: var(--stray);
   stroke-width: 2;

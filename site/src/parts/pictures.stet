@@ -18,15 +18,15 @@ pub data Frame { left: F64, top: F64, width: F64, height: F64 }
 
 pub const leaf_frame = Frame { left: -160.0, top: -315.0, width: 320.0, height: 355.0 }
 
-// `ghost` is another leaf, whose outline is drawn over this one.
-pub view LeafPicture(sprig: Sprig, ghost: Sprig? = none) {
+// `dashed` is another leaf, whose outline is drawn over this one.
+pub view LeafPicture(sprig: Sprig, dashed: Sprig? = none) {
   <svg
     class="leaf-picture"
     viewBox="{leaf_frame.left} {leaf_frame.top} {leaf_frame.width} {leaf_frame.height}"
     aria-hidden="true"
   >
     <Leaf sprig={sprig}/>
-    if ghost is some(other) { <path class="ghost-leaf" d={leaf.outline_path(other)}/> }
+    if dashed is some(other) { <path class="dashed-leaf" d={leaf.outline_path(other)}/> }
   </svg>
 }
 

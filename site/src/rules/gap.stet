@@ -88,14 +88,14 @@ pub fn gap_for(notebook: Notebook, term: Term) -> Gap? {
   // She's asked again about a sprig that she has named rightly only if that would now clear her
   // wrong use. Otherwise the repeats would pile up as newer uses, and push it out.
   claim if result is some(gap) {
-    gap.settles(gap.stray) or every it in notebook.usages {
+    gap.clears_spec(gap.stray) or every it in notebook.usages {
       not (it.sprig == gap.specimen.sprig and it.term.feature == term.feature and it.fits())
     }
   }
 
   // Nothing else holds a gap back, so a wrong use that's clear of the borders always has one.
   claim result == match latest_gap(notebook, term) {
-    some(gap) if gap.settles(gap.stray) or not gap.was_named_rightly(notebook) => some(gap)
+    some(gap) if gap.clears_spec(gap.stray) or not gap.was_named_rightly(notebook) => some(gap)
     else => none
   }
 
@@ -154,23 +154,23 @@ fn latest_gap(notebook: Notebook, term: Term) -> Gap? {
 // her wrong uses of the term that lie at or beyond it. Unless the specimen has the same name as her
 // stray, she may have named it by her old meaning, so then only the near misses among them go.
 pub fn Gap.close(self, edit notebook: Notebook) {
-  claim notebook.usages == old notebook.usages.filter(usage => not @settles(usage))
+  claim notebook.usages == old notebook.usages.filter(usage => not @clears_spec(usage))
   claim notebook.rounds_done == old notebook.rounds_done
   claim not notebook.usages.has(@stray)
     or @stray.fits()
-    or (@stray.is_wide_miss() and not @stray.truth().covers(@specimen.sprig))
+    or (@stray.is_plain_misuse() and not @stray.truth().covers(@specimen.sprig))
   claim every usage in old notebook.usages {
     if usage.fits() or usage.term != @stray.term { notebook.usages.has(usage) }
   }
 
   // A sprig that the term really covers can't show that she has stopped stretching it.
   claim every usage in old notebook.usages {
-    if usage.is_wide_miss() and usage.term.covers(@specimen.sprig) { notebook.usages.has(usage) }
+    if usage.is_plain_misuse() and usage.term.covers(@specimen.sprig) { notebook.usages.has(usage) }
   }
 
   // Nor can a third word's sprig show that she has stopped confusing the other two.
   claim every usage in old notebook.usages {
-    if usage.is_wide_miss() and not usage.truth().covers(@specimen.sprig) {
+    if usage.is_plain_misuse() and not usage.truth().covers(@specimen.sprig) {
       notebook.usages.has(usage)
     }
   }
@@ -194,10 +194,10 @@ pub fn Gap.close(self, edit notebook: Notebook) {
 }
 
 fn Gap.clears(self, usage: Usage) -> Bool {
-  claim result == @settles(usage)
+  claim result == @clears_spec(usage)
 
   has_same_name = @stray.truth().covers(@specimen.sprig)
-  not usage.fits() and (has_same_name or not usage.is_wide_miss()) and @is_passed_by(usage)
+  not usage.fits() and (has_same_name or not usage.is_plain_misuse()) and @is_passed_by(usage)
 }
 
 // Whether a use lies at or beyond the specimen. On a dial where the use is within the term's range,
@@ -214,8 +214,8 @@ fn Gap.is_passed_by(self, usage: Usage) -> Bool {
   })
 }
 
-// The README's rule for which uses a right answer clears.
-pub spec fn Gap.settles(self, usage: Usage) -> Bool {
+// The README's rule for which uses a right answer clears. `clears` is proved to follow it.
+pub spec fn Gap.clears_spec(self, usage: Usage) -> Bool {
   (term, shown) = (@stray.term, @specimen.sprig)
   is_at_or_beyond = every dial: Dial {
     if usage.sprig.at(dial) > stated(term, dial).high {
@@ -231,7 +231,7 @@ pub spec fn Gap.settles(self, usage: Usage) -> Bool {
     and not term.covers(usage.sprig)
     and @stray.truth().covers(usage.sprig)
     and is_at_or_beyond
-    and (usage.truth().covers(shown) or not usage.is_wide_miss())
+    and (usage.truth().covers(shown) or not usage.is_plain_misuse())
 }
 
 // How far a sprig is outside a term's range on one dial, or 0 if it's within it.

@@ -61,7 +61,7 @@ test "a stray at the border of far ground is tried once on the ground between, a
   expect gap_for(notebook, :lanceolate) is none
 }
 
-test "a sprig inside the term takes out the near misses beyond it, and nothing wider" {
+test "a sprig inside the term takes out the near misses beyond it, and no plain misuse" {
   // The first is too broad by 5, and the second is a near miss on the far side of the term.
   kept = [lanceolate(38, 39), lanceolate(11, 27)]
   var notebook = Notebook { usages: kept + [lanceolate(37, 27), lanceolate(35, 27)] }

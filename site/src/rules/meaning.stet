@@ -7,8 +7,10 @@ import ./sprig { Dial, Feature, Sprig }
 // How her meaning of a term stands to the glossary's. Where there's trouble, the case holds the
 // other term that's involved.
 pub type Finding =
+  // There's no evidence yet.
   | untried
-  | sound
+  // Every use of it is right, and no other term is plainly misused for it.
+  | agrees_so_far
   // She uses each of the two terms for the other's sprigs.
   | swapped(Term)
   // She has the idea, but carries it over the border into the other term.
@@ -18,23 +20,24 @@ pub type Finding =
   // She has used the other term for one of this term's sprigs.
   | overlooked(Term)
 
-fn has_plainly_used(notebook: Notebook, said: Term, truth: Term) -> Bool {
-  claim result == has_plainly_misused(notebook, said, truth)
+// Whether she has plainly misused the term `said`, for a sprig that `truth` covers.
+fn has_plain_misuse(notebook: Notebook, said: Term, truth: Term) -> Bool {
+  claim result == has_plain_misuse_spec(notebook, said, truth)
 
-  notebook.usages.any(it => it.term == said and it.truth() == truth and it.is_wide_miss())
+  notebook.usages.any(it => it.term == said and it.truth() == truth and it.is_plain_misuse())
 }
 
 pub fn finding(notebook: Notebook, term: Term) -> Finding {
   // She's never told that she has swapped or stretched a term, unless her own answers show it.
   claim if result is :swapped(other) {
-    has_used(notebook, term, other) and has_used(notebook, other, term)
+    has_wrong_use(notebook, term, other) and has_wrong_use(notebook, other, term)
   }
 
-  claim if result is :stretched(other) | :mistaken(other) { has_used(notebook, term, other) }
-  claim if result is :overlooked(other) { has_used(notebook, other, term) }
+  claim if result is :stretched(other) | :mistaken(other) { has_wrong_use(notebook, term, other) }
+  claim if result is :overlooked(other) { has_wrong_use(notebook, other, term) }
 
-  // Nor is she told that a term is sound while the notebook has a wrong use of it.
-  claim if result is :sound | :untried {
+  // Nor is she told that a term agrees so far while the notebook has a wrong use of it.
+  claim if result is :agrees_so_far | :untried {
     every it in notebook.usages { it.term != term or it.fits() }
   }
 
@@ -45,45 +48,45 @@ pub fn finding(notebook: Notebook, term: Term) -> Finding {
 
   // Any other wrong use is a stretch if one of her uses was right or nearly so, and else a mistake.
   spec is_misused = any it in notebook.usages { it.term == term and not term.covers(it.sprig) }
-  spec has_come_near = any it in notebook.usages { it.term == term and not it.is_wide_miss() }
+  spec has_come_near = any it in notebook.usages { it.term == term and not it.is_plain_misuse() }
   claim (result is :stretched(_)) == (not is_swapped and is_misused and has_come_near)
   claim (result is :mistaken(_)) == (not is_swapped and is_misused and not has_come_near)
 
-  // A term that she has never misused is sound once she has used it, unless she has plainly given
-  // one of its sprigs another name.
-  spec is_overlooked = any other: Term { has_plainly_misused(notebook, other, term) }
+  // A term that she has never misused agrees so far once she has used it, unless she has plainly
+  // misused another for one of its sprigs.
+  spec is_overlooked = any other: Term { has_plain_misuse_spec(notebook, other, term) }
   claim (result is :overlooked(_)) == (not is_misused and is_overlooked)
-  claim (result is :sound) == (not is_misused and not is_overlooked and has_come_near)
+  claim (result is :agrees_so_far) == (not is_misused and not is_overlooked and has_come_near)
 
   partner = Term.all.first_where(other => {
-    has_plainly_used(notebook, term, other) and has_plainly_used(notebook, other, term)
+    has_plain_misuse(notebook, term, other) and has_plain_misuse(notebook, other, term)
   })
 
   if partner is some(other) { return :swapped(other) }
 
-  has_the_idea = notebook.usages.any(it => it.term == term and not it.is_wide_miss())
+  has_right_or_near_use = notebook.usages.any(it => it.term == term and not it.is_plain_misuse())
   if notebook.usages.last_where(it => it.term == term and not it.fits()) is some(stray) {
-    return if has_the_idea { :stretched(stray.truth()) } else { :mistaken(stray.truth()) }
+    return if has_right_or_near_use { :stretched(stray.truth()) } else { :mistaken(stray.truth()) }
   }
 
-  if Term.all.first_where(other => has_plainly_used(notebook, other, term)) is some(other) {
+  if Term.all.first_where(other => has_plain_misuse(notebook, other, term)) is some(other) {
     return :overlooked(other)
   }
 
-  if has_the_idea { :sound } else { :untried }
+  if has_right_or_near_use { :agrees_so_far } else { :untried }
 }
 
 // She has used the term `said` for a sprig that it doesn't cover, and that `truth` does.
-spec fn has_used(notebook: Notebook, said: Term, truth: Term) -> Bool {
+spec fn has_wrong_use(notebook: Notebook, said: Term, truth: Term) -> Bool {
   any it in notebook.usages {
     it.term == said and not said.covers(it.sprig) and is_named(it.sprig, truth, said.feature)
   }
 }
 
-// The same, by more than the margins.
-spec fn has_plainly_misused(notebook: Notebook, said: Term, truth: Term) -> Bool {
+// The rule that `has_plain_misuse` is proved to follow.
+spec fn has_plain_misuse_spec(notebook: Notebook, said: Term, truth: Term) -> Bool {
   any it in notebook.usages {
-    it.term == said and it.is_wide_miss() and is_named(it.sprig, truth, said.feature)
+    it.term == said and it.is_plain_misuse() and is_named(it.sprig, truth, said.feature)
   }
 }
 
@@ -92,13 +95,13 @@ spec fn is_named(sprig: Sprig, term: Term, feature: Feature) -> Bool {
 }
 
 spec fn are_swapped(notebook: Notebook, one: Term, other: Term) -> Bool {
-  has_plainly_misused(notebook, one, other) and has_plainly_misused(notebook, other, one)
+  has_plain_misuse_spec(notebook, one, other) and has_plain_misuse_spec(notebook, other, one)
 }
 
 // Someone whose every answer was right is accused of nothing.
 pub proof fn right_answers_are_never_faulted(notebook: Notebook, term: Term) {
   require every it in notebook.usages { it.term.covers(it.sprig) }
-  claim finding(notebook, term) is :sound | :untried
+  claim finding(notebook, term) is :agrees_so_far | :untried
 }
 
 // A swap is never held against just one of its two words.
@@ -117,7 +120,7 @@ table rank(found: Finding) -> Int {
   :stretched(_)  => 1
   :mistaken(_)   => 2
   :overlooked(_) => 3
-  :sound         => 4
+  :agrees_so_far => 4
   :untried       => 5
 }
 

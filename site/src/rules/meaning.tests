@@ -8,9 +8,9 @@ fn shapes(rows: [(Term, Int, Int)]) -> Notebook {
   }
 }
 
-test "a term that she hasn't used is untried, and one that she has used rightly is sound" {
+test "a term that she hasn't used is untried, and one that she has used rightly agrees so far" {
   notebook = shapes([(:lanceolate, 20, 30)])
-  expect finding(notebook, :lanceolate) == :sound and finding(notebook, :ovate) == :untried
+  expect finding(notebook, :lanceolate) == :agrees_so_far and finding(notebook, :ovate) == :untried
 }
 
 test "two terms that she uses for each other are swapped" {

@@ -62,12 +62,12 @@ pub fn Naming.of_plant(
       == (plant.shows(term)
         and features.has(term.feature)
         and can_be_hard(term)
-        and finding(notebook, term) == :sound)
+        and finding(notebook, term) == :agrees_so_far)
   }
 
   hard_words = features
     .map(feature => plant.term_for(feature))
-    .filter(term => can_be_hard(term) and finding(notebook, term) == :sound)
+    .filter(term => can_be_hard(term) and finding(notebook, term) == :agrees_so_far)
   specimen = Specimen.pick(plant, edit rng).hardened(hard_words, edit rng)
   Naming { subject: :plant(plant, specimen), features, answer: Description.empty(), hard_words }
 }

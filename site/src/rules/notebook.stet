@@ -20,7 +20,7 @@ pub fn Usage.misuses(self, term: Term) -> Bool { @term == term and not @fits() }
 
 // Whether it's outside its term by more than a slip of the hand or the eye. Any other wrong use is
 // a near miss.
-pub fn Usage.is_wide_miss(self) -> Bool {
+pub fn Usage.is_plain_misuse(self) -> Bool {
   claim result != every dial: Dial {
     stated(@term, dial).low - margin(dial)
       <= @sprig.at(dial)

@@ -116,7 +116,7 @@ pub fn Round.write_up(self, edit notebook: Notebook) {
   // Her answer is noted, and only a right answer about a gap clears anything.
   claim every term: Term {
     notebook.usages_of(term) == match rightly_named_gap(self) {
-      some(gap) => noted(self, old notebook, term).filter(usage => not gap.settles(usage))
+      some(gap) => noted(self, old notebook, term).filter(usage => not gap.clears_spec(usage))
       none => noted(self, old notebook, term)
     }
   }
@@ -149,7 +149,7 @@ pub fn Round.write_up(self, edit notebook: Notebook) {
   claim every term: Term {
     uses = (old notebook).usages_of(term)
     every at in 0..uses.size {
-      if uses[at].is_wide_miss() and not notebook.usages.has(uses[at]) {
+      if uses[at].is_plain_misuse() and not notebook.usages.has(uses[at]) {
         (gave(self, term) and uses.size - at >= 5) or rightly_names_outside(self, term)
       }
     }
@@ -159,7 +159,7 @@ pub fn Round.write_up(self, edit notebook: Notebook) {
   claim every term: Term {
     uses = (old notebook).usages_of(term)
     every at in 0..uses.size {
-      if uses[at].is_wide_miss() and not notebook.usages.has(uses[at]) {
+      if uses[at].is_plain_misuse() and not notebook.usages.has(uses[at]) {
         (gave(self, term) and uses.size - at >= 5)
           or (gave(self, uses[at].truth()) and uses[at].truth().covers(drawn(self)))
       }
@@ -191,12 +191,12 @@ pub fn Round.write_up(self, edit notebook: Notebook) {
       // Her answer was right, so it isn't among the uses that go.
       prove rightly_named_gap(self) == gap
       prove every term: Term {
-        if gave(self, term) { not gap.settles(Usage { term, sprig: drawn(self) }) }
+        if gave(self, term) { not gap.clears_spec(Usage { term, sprig: drawn(self) }) }
       }
 
       // A plain misuse that goes has the name that she has just given.
       prove every usage: Usage {
-        if gap.settles(usage) and usage.is_wide_miss() {
+        if gap.clears_spec(usage) and usage.is_plain_misuse() {
           gave(self, usage.truth())
             and usage.truth().covers(drawn(self))
             and rightly_names_outside(self, usage.term)
@@ -205,9 +205,10 @@ pub fn Round.write_up(self, edit notebook: Notebook) {
 
       gap.close(edit notebook)
       prove every term: Term {
-        notebook.usages_of(term) == written.usages_of(term).filter(usage => not gap.settles(usage))
+        notebook.usages_of(term)
+          == written.usages_of(term).filter(usage => not gap.clears_spec(usage))
       } by {
-        filters_word_by_word(written.usages, term, usage => not gap.settles(usage))
+        filters_word_by_word(written.usages, term, usage => not gap.clears_spec(usage))
       }
     }
   }

@@ -40,7 +40,7 @@ pub fn next_round(notebook: Notebook, edit rng: Rng) -> Round {
         == (round.subject is :plant(plant, _)
           and plant.shows(term)
           and round.features.has(term.feature)
-          and finding(notebook, term) == :sound
+          and finding(notebook, term) == :agrees_so_far
           and term.feature != :arrangement
           and term != :entire)
     }
@@ -101,9 +101,9 @@ pub fn key_round(notebook: Notebook, edit rng: Rng) -> Keying {
 
 // How likely a term is to come up, compared with the others.
 table need(found: Finding) -> F64 {
-  :sound   => 1.0
-  :untried => 5.0
-  else     => 10.0
+  :agrees_so_far => 1.0
+  :untried       => 5.0
+  else           => 10.0
 }
 
 // Rounds have one word at first, and grow toward a whole description.

@@ -112,11 +112,11 @@ test "a learner's swap is found, no other is invented, and it clears once she ha
   var notebook = Notebook {}, rng = random.new(each(0..4))
   play(edit notebook, edit rng, 120, term => with_eggs_swapped(term))
   expect finding(notebook, :ovate) == :swapped(:obovate)
-  expect Term.all.filter(term => finding(notebook, term) is not :sound | :untried)
+  expect Term.all.filter(term => finding(notebook, term) is not :agrees_so_far | :untried)
     == [:ovate, :obovate]
 
   play(edit notebook, edit rng, 60, term => term)
-  expect Term.all.all(term => finding(notebook, term) == :sound)
+  expect Term.all.all(term => finding(notebook, term) == :agrees_so_far)
 }
 
 test "key rounds alone can show that she has ovate and obovate swapped" {
@@ -145,10 +145,11 @@ test "a misuse that no sprig between can clear is asked about once, and goes as 
     var notebook = Notebook { rounds_done: 1 }, rng = random.new(seed)
     notebook.record(Usage { term: :lanceolate, sprig: Sprig { width: 23, widest: 62 } })
     play(edit notebook, edit rng, 2, term => term)
-    expect finding(notebook, :lanceolate) is not :sound and gap_for(notebook, :lanceolate) is none
+    expect finding(notebook, :lanceolate) is not :agrees_so_far
+      and gap_for(notebook, :lanceolate) is none
 
     var rounds = 0
-    while finding(notebook, :lanceolate) != :sound {
+    while finding(notebook, :lanceolate) != :agrees_so_far {
       expect rounds < 80
       play(edit notebook, edit rng, 1, term => term)
       rounds += 1
@@ -192,7 +193,7 @@ test "someone who goes on swapping two words loses no plain misuse, but by five 
     notebook.rounds_done += 1
     for uses in before {
       for at, usage in uses {
-        expect notebook.usages.has(usage) or not usage.is_wide_miss() or uses.size - at == 5
+        expect notebook.usages.has(usage) or not usage.is_plain_misuse() or uses.size - at == 5
       }
     }
   }
@@ -261,7 +262,7 @@ test "a plain misuse goes only by a right answer outside the word, or by five ne
     }
 
     for at, usage in before {
-      if not usage.is_wide_miss() { continue }
+      if not usage.is_plain_misuse() { continue }
       newer = before.size - 1 - at + (if has_used_it { 1 } else { 0 })
       expect notebook.usages.has(usage) or rightly_names_outside(round, term) or newer == 5
     }

@@ -1,6 +1,6 @@
 // Free play: shape any sprig, and watch the glossary's words for it change.
 import ../parts/controls { Controls }
-import ../parts/grip { Grip }
+import ../parts/ring { Ring }
 import ../parts/sheet { Sheet }
 import ../rules/glossary { term_of }
 import ../rules/sprig { Feature, Sprig }
@@ -13,7 +13,7 @@ pub view Explore() {
       <p class="eyebrow">"Explore"</p>
       <h2>"Shape any sprig, and watch its names change."</h2>
     </header>
-    <Sheet sprig={@sprig}><Grip sprig={@sprig} on.change={@sprig = value}/></Sheet>
+    <Sheet sprig={@sprig}><Ring sprig={@sprig} on.change={@sprig = value}/></Sheet>
     <div class="panel">
       <Controls sprig={@sprig} on.change={@sprig = value}/>
       <dl class="names" aria-live="polite">

@@ -27,8 +27,8 @@ h3 { margin: 1rem 0 0.35rem; font-family: var(--font-sans) }
 .words button[aria-pressed=true] { border-color: var(--foreground); box-shadow: 0 0 0 1px var(--foreground) }
 .words i { font: italic 1.1rem/1.25 var(--font-heading) }
 .words small { color: var(--muted-foreground); font-size: 0.75rem; line-height: 1.25 }
-.words .sound { background: color-mix(in srgb, var(--leaf) 22%, var(--paper)) }
-.words .sound small { color: var(--primary-text) }
+.words .agrees { background: color-mix(in srgb, var(--leaf) 22%, var(--paper)) }
+.words .agrees small { color: var(--primary-text) }
 .words .troubled { background: color-mix(in srgb, var(--stray) 9%, var(--paper)) }
 .words .troubled small { color: var(--stray) }
 

@@ -12,7 +12,7 @@ import ./word { Word }
 pub view Meanings(notebook: Notebook, on.practise) {
   var chosen: Term? = none
   live term = @chosen else most_in_need(notebook)
-  live sound_count = Term.all.count(it => finding(notebook, it) == :sound)
+  live agreed_count = Term.all.count(it => finding(notebook, it) == :agrees_so_far)
 
   fn choose(term: Term) {
     @chosen = term
@@ -40,7 +40,7 @@ pub view Meanings(notebook: Notebook, on.practise) {
         if notebook.usages.is_empty() {
           "Nothing here yet. Each answer that you give adds to a picture of what you take these words to mean."
         } else {
-          "You and the glossary agree on {@sound_count} of {Term.all.size} words so far."
+          "You and the glossary agree on {@agreed_count} of {Term.all.size} words so far."
         }
       </p>
       for feature in Feature.all {
@@ -70,8 +70,8 @@ view WordButton(notebook: Notebook, term: Term, is_chosen: Bool, on.choose) {
   <button
     id="word-{term.name}"
     class="plain"
-    class.sound={@found == :sound}
-    class.troubled={@found is not :sound | :untried}
+    class.agrees={@found == :agrees_so_far}
+    class.troubled={@found is not :agrees_so_far | :untried}
     aria-pressed={is_chosen}
     on.click={on.choose()}
   >

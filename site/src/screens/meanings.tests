@@ -7,7 +7,7 @@ import ../rules/sprig { Sprig }
 
 with test_tabs
 
-// Ovate and obovate are swapped, acute is stretched, whorled is mistaken and serrate is sound.
+// Ovate and obovate are swapped, acute is stretched, whorled is mistaken and serrate agrees so far.
 const muddle: List<Usage> = [
   Usage { term: :acute, sprig: Sprig { tip: 70 } },
   Usage { term: :acute, sprig: Sprig { tip: 140 } },
@@ -25,11 +25,11 @@ test "a newcomer is told why there's nothing to see" {
   expect not tab.is_visible("Try one in between") and not tab.is_visible("Start afresh")
 }
 
-test "each word says how it stands, and only the sound ones are counted" {
+test "each word says how it stands, and only those that agree so far are counted" {
   tab = open_with(muddle)
   tab.click("Your meanings")
   expect tab.texts(css(".tally")) == ["You and the glossary agree on 1 of 20 words so far."]
-  expect tab.texts(css(".sound i")) == ["serrate"]
+  expect tab.texts(css(".agrees i")) == ["serrate"]
   expect tab.texts(css(".troubled i"))
     == ["ovate", "obovate", "acute", "obtuse", "opposite", "whorled"]
   expect tab.texts(css(".troubled small")) == [
@@ -86,7 +86,7 @@ test "a word in trouble can be practised at once" {
   tab.click("obtuse")
   tab.click("Check")
   tab.click("Your meanings")
-  expect tab.texts(css(".sound i")) == ["serrate", "acute", "obtuse"]
+  expect tab.texts(css(".agrees i")) == ["serrate", "acute", "obtuse"]
 }
 
 test "starting afresh asks first, and then forgets everything" {
@@ -220,7 +220,7 @@ test "a near miss doesn't hide the blunt tip that she still calls acute" {
   expect standing(tab, :acute) == "stretched into obtuse"
 }
 
-test "a wide miss that's too near a border to be asked about outlasts a right answer inside" {
+test "a plain misuse that's too near a border to be asked about outlasts a right answer inside" {
   tab = open_with([50, 86].map(width => Usage { term: :elliptic, sprig: Sprig { width } }))
   expect Term.elliptic.covers(try_between(tab, :elliptic))
   expect answer(tab, :elliptic)
@@ -228,7 +228,7 @@ test "a wide miss that's too near a border to be asked about outlasts a right an
   expect standing(tab, :elliptic) == "stretched into orbicular"
 }
 
-test "naming the same sprig inside the word over and over doesn't push a wide miss out" {
+test "naming the same sprig inside the word over and over doesn't push a plain misuse out" {
   tab = open_with([Usage { term: :elliptic, sprig: Sprig { width: 86 } }])
   for _ in 0..5 {
     tab.click("Your meanings")

@@ -1,7 +1,7 @@
 // The bench for a shaping round.
 import ../parts/actions { Actions }
 import ../parts/controls { Controls }
-import ../parts/grip { Grip }
+import ../parts/ring { Ring }
 import ../parts/lesson { Comparison, Lesson }
 import ../parts/sheet { Sheet }
 import ../rules/description { Description }
@@ -14,7 +14,7 @@ import ../wording
 pub view ShapingRound(round: Shaping) {
   live corrected = round.description.corrected(round.sprig)
   live drawn = if session.stage == :shown { @corrected } else { round.sprig }
-  live ghost: Sprig? = if session.stage == :checked { @corrected } else { none }
+  live dashed: Sprig? = if session.stage == :checked { @corrected } else { none }
 
   <div class="bench">
     <header>
@@ -24,9 +24,9 @@ pub view ShapingRound(round: Shaping) {
         "From a description of {round.plant.common_name}, " <i>{round.plant.latin_name}</i>
       </p>
     </header>
-    <Sheet sprig={@drawn} ghost={@ghost}>
+    <Sheet sprig={@drawn} dashed={@dashed}>
       if session.stage == :open {
-        <Grip sprig={round.sprig} on.change={session.reshape(value)}/>
+        <Ring sprig={round.sprig} on.change={session.reshape(value)}/>
       }
     </Sheet>
     <div class="panel">

@@ -20,7 +20,7 @@ test "a leaf at the very corner of the stated ranges is accepted" {
   tab = draw_first_round(33, 40)
   tab.click("Check")
   expect tab.is_visible("That fits the description.")
-  expect tab.count(css(".lesson.right")) == 1 and tab.count(css(".ghost-leaf")) == 0
+  expect tab.count(css(".lesson.right")) == 1 and tab.count(css(".dashed-leaf")) == 0
 }
 
 test "features that the description leaves out aren't marked" {
@@ -43,7 +43,7 @@ test "a miss is named, measured and drawn over" {
   expect tab.texts(css(".gauge.outside b")) == ["yours: 34%"]
   expect tab.attribute(css(".lesson .blade"), "d")
     == leaf.outline_path(Sprig { width: 23, widest: 27 })
-  expect tab.attribute(css(".ghost-leaf"), "d")
+  expect tab.attribute(css(".dashed-leaf"), "d")
     == leaf.outline_path(Sprig { width: 23, widest: 27 })
   expect tab.is_visible("Dashed: a leaf that fits")
 }
@@ -92,7 +92,7 @@ test "the sprig that she's shown keeps whatever of hers fits or is left out" {
   tab = draw_first_round(width, 38)
   tab.type("Tip", "250")
   tab.click("I don't know")
-  expect sprig_shown(tab) == shown and tab.count(css(".ghost-leaf")) == 0
+  expect sprig_shown(tab) == shown and tab.count(css(".dashed-leaf")) == 0
   expect saved_notebook(tab) == Notebook { rounds_done: 1 }
 }
 
@@ -105,7 +105,7 @@ test "a wrong arrangement is named and measured, and has no dashed leaf" {
   expect tab.is_visible("That doesn't fit the description.")
   expect tab.texts(css(".remark")) == ["What you drew is whorled."]
   expect tab.texts(css(".gauge p > *")) == ["2 leaves at a node", "yours: 5"]
-  expect tab.count(css(".ghost-leaf")) == 0 and not tab.is_visible("Dashed: a leaf that fits")
+  expect tab.count(css(".dashed-leaf")) == 0 and not tab.is_visible("Dashed: a leaf that fits")
 }
 
 test "only round 1's hint asks for a guess" {

@@ -11,7 +11,7 @@ fn point_on_leaf(tab: BrowserTab, across: F64, up: F64) {
   tab.point_at(css(".one-leaf"), (160.0 + 3.0 * across) * pixels, (315.0 - 3.0 * up) * pixels)
 }
 
-test "dragging the grip shapes the leaf, until it's let go" {
+test "dragging the ring shapes the leaf, until it's let go" {
   tab = open_tab("/")
   point_on_leaf(tab, 22.0, 50.0)
   tab.pointer_down()
@@ -32,7 +32,7 @@ test "a drag past the midrib and the tip stops at the ends of the dials" {
   expect sprig_shown(tab) == Sprig { width: 4, widest: 80 }
 }
 
-test "the grip makes the shape hers if it's moved and put back, but not if it's only held" {
+test "the ring makes the shape hers if it's moved and put back, but not if it's only held" {
   tab = open_tab("/")
   point_on_leaf(tab, 22.0, 50.0)
   tab.pointer_down()
@@ -45,10 +45,10 @@ test "the grip makes the shape hers if it's moved and put back, but not if it's 
   expect sprig_shown(tab) == Sprig {} and tab.is_enabled("Check")
 }
 
-test "there's no grip once the sprig has been marked" {
+test "there's no ring once the sprig has been marked" {
   tab = open_tab("/")
   tab.type("Leaf width", "20")
-  expect tab.count(css(".grip")) == 1
+  expect tab.count(css(".ring")) == 1
   tab.click("Check")
-  expect tab.count(css(".grip")) == 0
+  expect tab.count(css(".ring")) == 0
 }

@@ -1,4 +1,4 @@
-// A grip at the leaf's widest point, which sets its width and its widest point in one drag. The
+// A ring at the leaf's widest point, which sets its width and its widest point in one drag. The
 // sliders do the same from the keyboard.
 import page
 
@@ -9,10 +9,10 @@ import ../rules/sprig { Sprig }
 import ./double_click { FirstClick }
 import ./pictures { leaf_frame }
 
-// The pointer that holds the grip, and how far from the grip's middle it took hold.
+// The pointer that holds the ring, and how far from the ring's middle it took hold.
 data Hold { pointer: Int, offset: Point }
 
-pub view Grip(sprig: Sprig, on.change: Sprig) {
+pub view Ring(sprig: Sprig, on.change: Sprig) {
   var hold: Hold? = none
   var first_click = FirstClick()
   live place = blade.widest_point(sprig)
@@ -31,7 +31,7 @@ pub view Grip(sprig: Sprig, on.change: Sprig) {
   }
 
   <div
-    class="grip"
+    class="ring"
     class.held={@hold is not none}
     title="Drag to change the width and the widest point"
     style.left="{100.0 * (@place.x * leaf.length - leaf_frame.left) / leaf_frame.width}%"

@@ -1,5 +1,5 @@
-/* The grip is large enough for a finger, though only its middle is drawn. */
-.grip {
+/* The ring takes a press from a square that suits a finger, though it's drawn smaller. */
+.ring {
   position: absolute;
   display: grid;
   place-items: center;
@@ -10,7 +10,7 @@
   touch-action: none;
 }
 
-.grip::before {
+.ring::before {
   content: "";
   width: 15px;
   height: 15px;
@@ -20,5 +20,5 @@
   transition: scale 120ms;
 }
 
-.grip:hover::before, .held::before { scale: 1.3 }
+.ring:hover::before, .held::before { scale: 1.3 }
 .held { cursor: grabbing }
