@@ -17,8 +17,8 @@
   --leaf-ink: light-dark(#2c4a32, #bcd9b3);
   --vein: light-dark(#f2f3d4, #e0e8c0);
   --pencil: light-dark(#3f5680, #a9bde6);
-  --stray-leaf: light-dark(#e2ad85, #a8684a);
-  --stray: light-dark(#b5441c, #f09a6e);
+  --wrong-leaf: light-dark(#e2ad85, #a8684a);
+  --wrong: light-dark(#b5441c, #f09a6e);
   --stem: light-dark(#8f4630, #c07a5c);
 }
 

@@ -3,7 +3,7 @@ import json
 import test_tabs { BrowserTab, css, open_blank_tab }
 
 import ./drawing/curve { point }
-import ./rules/borders { example, heartland }
+import ./rules/borders { example, clear_range }
 import ./rules/glossary { Term, term_of }
 import ./rules/hard { hard_settings }
 import ./rules/notebook { Notebook, Usage }
@@ -101,7 +101,7 @@ pub fn awkward_sprigs(plant: Plant) -> List<Sprig> {
   var corners: List<Sprig> = [Sprig {}]
   for dial in [Dial.width, :widest, :depth, :teeth, :tip] {
     term = plant.term_for(dial.feature)
-    range = heartland(term, dial)
+    range = clear_range(term, dial)
     usual = [range.low, range.high].map(end => (example(term).at(dial) + end) / 2)
     settings = usual + hard_settings(term, dial)
     corners = corners.flat_map(sprig => settings.map(setting => sprig.turned(dial, setting)))

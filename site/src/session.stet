@@ -2,7 +2,7 @@
 import random { Rng }
 import storage
 
-import ./rules/gap { Gap }
+import ./rules/between { Between }
 import ./rules/glossary { Term }
 import ./rules/key { Side }
 import ./rules/naming { Naming }
@@ -75,7 +75,7 @@ fn finish(ending: Stage) {
 
 pub fn next_round() { begin(deal()) }
 
-pub fn try_gap(gap: Gap) { begin(:naming(Naming.of_gap(gap))) }
+pub fn try_between(between: Between) { begin(:naming(Naming.of_between(between))) }
 
 pub fn key_out_a_sprig() {
   var rng = fresh_rng()

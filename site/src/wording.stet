@@ -91,7 +91,8 @@ pub fn finding_in_full(term: Term, found: Finding) -> Text {
   word = "“{term.name}”"
   match found {
     :untried => "There's nothing to show yet what you mean by {word}."
-    :agrees_so_far => "Each sprig here that you've called {word} is one that the glossary would too."
+    :agrees_so_far =>
+      "Each sprig here that you've called {word} is one that the glossary would too."
     :swapped(other) => "You seem to have {word} and “{other.name}” the wrong way round: you've used each for the other."
     :stretched(other) =>
       "Your {word} reaches too far: it takes in sprigs that the glossary calls {other.name}."

@@ -3,8 +3,8 @@ import random
 import test_tabs { css }
 
 import ../helpers { awkward_sprigs, open_with, sprig_shown }
+import ../rules/between { Between }
 import ../rules/borders { example, is_clear }
-import ../rules/gap { Gap }
 import ../rules/glossary { Term, term_of, terms_for }
 import ../rules/notebook { Usage }
 import ../rules/plants { Plant }
@@ -65,7 +65,7 @@ test "so does the most awkward leaf of each, hard or not" {
 
 test "so does the leaf between two meanings of any word" (sprig: Sprig) {
   for term in Term.all.filter(it => not it.covers(sprig)) {
-    expect leans_like_its_word(Gap(Usage { term, sprig }).specimen.sprig)
+    expect leans_like_its_word(Between(Usage { term, sprig }).specimen.sprig)
   }
 }
 
@@ -83,6 +83,6 @@ test "and so does the elliptic leaf of every such round about a tip" {
   set_time_limit(120s)
   term = terms_for(:tip)[each(0..5)]
   uses = List.filled_by(291, step => Usage { term, sprig: Sprig { tip: 10 + step } })
-  sprigs = uses.filter(it => not it.fits()).map(it => Gap(it).specimen.sprig)
+  sprigs = uses.filter(it => not it.fits()).map(it => Between(it).specimen.sprig)
   expect sprigs.filter(sprig => not leans_like_its_word(sprig)) == []
 }

@@ -2,8 +2,8 @@
 import random
 
 import ../helpers { awkward_sprigs }
-import ../rules/borders { heartland, is_clear }
-import ../rules/gap { Gap }
+import ../rules/between { Between }
+import ../rules/borders { clear_range, is_clear }
 import ../rules/glossary { Term, term_of, terms_for }
 import ../rules/notebook { Usage }
 import ../rules/plants { Plant }
@@ -37,7 +37,7 @@ test "so does the most awkward specimen of each, hard or not" {
 
 test "the sprig between two meanings of an edge looks like its word" (sprig: Sprig) {
   for term in terms_for(:edge) {
-    expect looks_like_its_word(Gap(Usage { term, sprig }).specimen.sprig)
+    expect looks_like_its_word(Between(Usage { term, sprig }).specimen.sprig)
   }
 }
 
@@ -59,7 +59,7 @@ test "the teeth that spoil a linear, entire leaf can be seen" {
 test "every kind of edge looks like its word, at every width" {
   set_time_limit(120s)
   term = terms_for(:edge)[each(0..5)]
-  (depths, shapes) = (heartland(term, :depth), heartland(term, :teeth))
+  (depths, shapes) = (clear_range(term, :depth), clear_range(term, :teeth))
   (depth, teeth) = (each(depths.low, depths.high), each(shapes.low, shapes.high))
   expect List
       .filled_by(97, step => 4 + step)
@@ -85,7 +85,7 @@ test "the cuts are as deep as their dial says, at every width" {
 test "each kind of tooth keeps its shape, at every width" {
   set_time_limit(120s)
   term = each(Term.crenate, Term.dentate, Term.serrate)
-  (depths, shapes) = (heartland(term, :depth), heartland(term, :teeth))
+  (depths, shapes) = (clear_range(term, :depth), clear_range(term, :teeth))
   (depth, teeth) = (each(depths.low, depths.high), each(shapes.low, shapes.high))
   for width in 4..=100 {
     expect close_up_of(Sprig { width, depth, teeth }).tooth_word() == term

@@ -2,8 +2,8 @@
 import random
 
 import ../helpers { awkward_sprigs, tip_span }
-import ../rules/borders { heartland, is_clear }
-import ../rules/gap { Gap }
+import ../rules/between { Between }
+import ../rules/borders { clear_range, is_clear }
 import ../rules/glossary { Term, stated, term_of, terms_for }
 import ../rules/notebook { Usage }
 import ../rules/plants { Plant }
@@ -19,14 +19,14 @@ fn looks_like(term: Term, sprig: Sprig) -> Bool {
 test "an acute or obtuse tip looks like its word on any specimen" (rough: Sprig, seed: u32) {
   var rng = random.new(seed)
   term = each(Term.acute, Term.obtuse)
-  tips = heartland(term, :tip)
+  tips = clear_range(term, :tip)
   expect looks_like(term, Specimen.near(rough.turned(:tip, rng.between(tips.low, tips.high))).sprig)
 }
 
 test "the sharpest and bluntest of each look like their word on the most awkward leaves" {
   term = each(Term.acute, Term.obtuse)
   sprig = Sprig {
-    tip: each(heartland(term, :tip).low, heartland(term, :tip).high),
+    tip: each(clear_range(term, :tip).low, clear_range(term, :tip).high),
     width: each(4, 8, 17, 29, 38, 44, 100),
     widest: each(20, 50, 80),
     depth: each(0, 18, 60),
@@ -53,7 +53,7 @@ test "so does the tip of the most awkward specimen of each, hard or not" {
 
 test "so does the tip of a sprig between two meanings" (hers: Sprig) {
   for term in terms_for(:tip) {
-    sprig = Gap(Usage { term, sprig: hers }).specimen.sprig
+    sprig = Between(Usage { term, sprig: hers }).specimen.sprig
     expect looks_like(term_of(sprig, :tip), sprig)
   }
 }

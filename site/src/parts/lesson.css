@@ -13,7 +13,7 @@ h3 small { color: var(--muted-foreground); font: 0.85rem/1.35 var(--font-sans) }
 
 .tick { align-self: center; display: flex }
 .right .tick { color: var(--success) }
-.wrong .tick { color: var(--stray) }
+.wrong .tick { color: var(--wrong) }
 
 .comparison { display: flex; align-items: center; gap: 1.25rem }
 .gauges { flex: 1; display: grid; gap: 0.7rem }
@@ -32,7 +32,7 @@ figcaption { font: italic 0.85rem var(--font-heading) }
 }
 
 .gauge b { color: var(--foreground); font-weight: 500; white-space: nowrap }
-.outside b { color: var(--stray) }
+.outside b { color: var(--wrong) }
 
 .track { position: relative; height: 6px; border-radius: 3px; background: var(--rule) }
 .band { position: absolute; height: 100%; border-radius: 3px; background: var(--leaf) }
@@ -48,7 +48,7 @@ figcaption { font: italic 0.85rem var(--font-heading) }
   background: var(--leaf-ink);
 }
 
-.outside .pin { background: var(--stray) }
+.outside .pin { background: var(--wrong) }
 
 .pattern {
   margin-top: 0.4rem;

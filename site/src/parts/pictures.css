@@ -37,7 +37,7 @@ path {
 
 .dashed-leaf {
   fill: none;
-  stroke: var(--stray);
+  stroke: var(--wrong);
   stroke-width: 2;
   stroke-dasharray: 5 4;
 }

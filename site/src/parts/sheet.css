@@ -27,7 +27,7 @@
 .legend {
   position: absolute;
   inset: auto 0 -0.6rem;
-  color: var(--stray);
+  color: var(--wrong);
   font: italic 0.95rem var(--font-heading);
   text-align: center;
 }

@@ -53,7 +53,7 @@ b { color: var(--foreground); font-weight: 500 }
   background: var(--leaf-ink);
 }
 
-.dot.stray { background: var(--stray) }
+.dot.wrong-use { background: var(--wrong) }
 
 figcaption { display: flex; flex-wrap: wrap; gap: 0.25rem 1.5rem }
 figcaption span { display: flex; align-items: center; gap: 0.4rem }

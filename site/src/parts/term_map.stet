@@ -81,5 +81,10 @@ view Dot(usage: Usage, place: Int) {
     x
   }
 
-  <div class="dot" class.stray={not usage.fits()} style.left="{left}%" style.bottom="{y}%"></div>
+  <div
+    class="dot"
+    class.wrong-use={not usage.fits()}
+    style.left="{left}%"
+    style.bottom="{y}%"
+  ></div>
 }

@@ -27,8 +27,9 @@ fn clearance(dial: Dial, border: Int) -> Int {
   }
 }
 
-// A term's range without its margins. The end of a dial isn't a border, so it needs none.
-pub fn heartland(term: Term, dial: Dial) -> Span {
+// The part of a term's range that's clear of the borders. The end of a dial isn't a border, so it
+// needs no margin.
+pub fn clear_range(term: Term, dial: Dial) -> Span {
   claim stated(term, dial).low <= result.low <= result.high <= stated(term, dial).high
 
   range = stated(term, dial)
@@ -45,13 +46,13 @@ pub fn heartland(term: Term, dial: Dial) -> Span {
 // Whether a sprig is clear of the borders in this feature.
 pub fn is_clear(sprig: Sprig, feature: Feature) -> Bool {
   term = term_of(sprig, feature)
-  Dial.all.all(dial => heartland(term, dial).has(sprig.at(dial)))
+  Dial.all.all(dial => clear_range(term, dial).has(sprig.at(dial)))
 }
 
 // A term's own dials are enough to settle that a sprig has that name, and is clear.
-pub proof fn is_in_heartland(term: Term, sprig: Sprig) {
+pub proof fn is_in_clear_range(term: Term, sprig: Sprig) {
   require every dial: Dial {
-    dial.feature != term.feature or heartland(term, dial).has(sprig.at(dial))
+    dial.feature != term.feature or clear_range(term, dial).has(sprig.at(dial))
   }
 
   claim term_of(sprig, term.feature) == term and is_clear(sprig, term.feature)
@@ -59,14 +60,14 @@ pub proof fn is_in_heartland(term: Term, sprig: Sprig) {
   prove term.covers(sprig)
 }
 
-// The glossary's own picture of a term: the middle of its heartland, on an otherwise plain sprig.
+// The glossary's own picture of a term: the middle of its clear_range, on an otherwise plain sprig.
 pub fn example(term: Term) -> Sprig {
   claim term.covers(result) and is_clear(result, term.feature)
 
   // These shapes look pinched unless their tips are blunt.
   plain = if term is :elliptic | :obovate | :orbicular { Sprig { tip: 154 } } else { Sprig {} }
   Sprig.from_dials(dial => {
-    if stated(term, dial) == dial.range { plain.at(dial) } else { heartland(term, dial).middle() }
+    if stated(term, dial) == dial.range { plain.at(dial) } else { clear_range(term, dial).middle() }
   })
 }
 
@@ -86,9 +87,10 @@ test "the margins are as wide as the README says" {
 }
 
 test "borders between large sizes get more room" {
-  expect heartland(:elliptic, :width) == span(17, 72)
-    and heartland(:orbicular, :width) == span(88, 100)
-  expect heartland(:serrate, :depth) == span(7, 18) and heartland(:lobed, :depth) == span(31, 60)
+  expect clear_range(:elliptic, :width) == span(17, 72)
+    and clear_range(:orbicular, :width) == span(88, 100)
+  expect clear_range(:serrate, :depth) == span(7, 18)
+    and clear_range(:lobed, :depth) == span(31, 60)
 }
 
 test "the glossary's example changes only what its term is about" {

@@ -1,6 +1,6 @@
 // A word is drawn hard by moving its dials out toward its borders, where a stretched meaning of the
 // next word would show.
-import ./borders { example, heartland }
+import ./borders { example, clear_range }
 import ./glossary { Term, stated }
 import ./sprig { Dial }
 
@@ -13,13 +13,13 @@ pub fn hard_settings(term: Term, dial: Dial) -> List<Int> {
   (range, typical) = (stated(term, dial), example(term).at(dial))
   [range.low, range.high]
     .filter(end => dial.range.low < end < dial.range.high)
-    .map(end => heartland(term, dial).nearest(typical + (end - typical) * 2 / 3))
+    .map(end => clear_range(term, dial).nearest(typical + (end - typical) * 2 / 3))
     .filter(setting => setting != typical)
 }
 
 // The README's rule for a hard setting.
 pub spec fn is_hard_setting(term: Term, dial: Dial, setting: Int) -> Bool {
-  (range, clear, typical) = (stated(term, dial), heartland(term, dial), example(term).at(dial))
+  (range, clear, typical) = (stated(term, dial), clear_range(term, dial), example(term).at(dial))
   has_word_below = any other: Term { stated(other, dial).high == range.low - 1 }
   has_word_above = any other: Term { stated(other, dial).low == range.high + 1 }
   term.feature != :arrangement

@@ -65,8 +65,12 @@ pub fn finding(notebook: Notebook, term: Term) -> Finding {
   if partner is some(other) { return :swapped(other) }
 
   has_right_or_near_use = notebook.usages.any(it => it.term == term and not it.is_plain_misuse())
-  if notebook.usages.last_where(it => it.term == term and not it.fits()) is some(stray) {
-    return if has_right_or_near_use { :stretched(stray.truth()) } else { :mistaken(stray.truth()) }
+  if notebook.usages.last_where(it => it.term == term and not it.fits()) is some(wrong_use) {
+    return if has_right_or_near_use {
+      :stretched(wrong_use.truth())
+    } else {
+      :mistaken(wrong_use.truth())
+    }
   }
 
   if Term.all.first_where(other => has_plain_misuse(notebook, other, term)) is some(other) {

@@ -1,9 +1,9 @@
 // A naming round: the page draws a specimen, and the learner says what it is.
 import random { Rng }
 
+import ./between { Between }
 import ./borders { is_clear }
 import ./description { Description }
-import ./gap { Gap }
 import ./glossary { Term, stated, term_of }
 import ./hard { can_be_hard, is_hard_setting }
 import ./meaning { finding }
@@ -12,7 +12,7 @@ import ./plants { Plant }
 import ./specimen { Specimen, is_usual_setting }
 import ./sprig { Dial, Feature, Sprig }
 
-pub type Subject = plant(Plant, Specimen) | gap(Gap)
+pub type Subject = plant(Plant, Specimen) | between(Between)
 
 pub type Naming {
   pub readonly subject: Subject,
@@ -25,8 +25,8 @@ pub type Naming {
   claim every term: Term {
     if @answer.says(term) { @features.has(term.feature) }
   }
-  // A round about a gap asks about the feature that's in doubt, so it can always be settled.
-  claim if @subject is :gap(gap) { @features == [gap.stray.term.feature] }
+  // A round "between" asks about the feature that's in doubt, so she can always get it right.
+  claim if @subject is :between(between) { @features == [between.wrong_use.term.feature] }
   // Hard or not, a plant's sprig has all four of that plant's words.
   claim every feature: Feature {
     if @subject is :plant(plant, specimen) {
@@ -72,18 +72,22 @@ pub fn Naming.of_plant(
   Naming { subject: :plant(plant, specimen), features, answer: Description.empty(), hard_words }
 }
 
-pub fn Naming.of_gap(gap: Gap) -> Naming {
-  Naming { subject: :gap(gap), features: [gap.stray.term.feature], answer: Description.empty() }
+pub fn Naming.of_between(between: Between) -> Naming {
+  Naming {
+    subject: :between(between),
+    features: [between.wrong_use.term.feature],
+    answer: Description.empty(),
+  }
 }
 
 // The sprig that's drawn. Whatever the subject, it's never near a border.
 pub fn Naming.sprig(self) -> Sprig {
   claim every feature: Feature { is_clear(result, feature) }
-  claim if @subject is :gap(gap) { result == gap.specimen.sprig }
+  claim if @subject is :between(between) { result == between.specimen.sprig }
 
   match @subject {
     :plant(_, specimen) => specimen.sprig
-    :gap(gap) => gap.specimen.sprig
+    :between(between) => between.specimen.sprig
   }
 }
 

@@ -72,6 +72,6 @@ test "an entire edge has no room to move, so it isn't called hard" (seed: u32) {
 }
 
 test "a round between has no hard word" {
-  stray = Usage { term: :lanceolate, sprig: Sprig { width: 62, widest: 27 } }
-  expect Naming.of_gap(Gap(stray)).hard_words == []
+  wrong_use = Usage { term: :lanceolate, sprig: Sprig { width: 62, widest: 27 } }
+  expect Naming.of_between(Between(wrong_use)).hard_words == []
 }

@@ -1,6 +1,6 @@
 // The kinds of round, and what each one shows about the learner.
+import ./between { Between }
 import ./description { Description }
-import ./gap { Gap }
 import ./glossary { Term, term_of }
 import ./key { way_to }
 import ./keying { Keying }
@@ -96,15 +96,17 @@ spec fn noted(round: Round, before: Notebook, term: Term) -> [Usage] {
   if gave(round, term) { latest_five(uses + [Usage { term, sprig: drawn(round) }]) } else { uses }
 }
 
-// The gap that the round is about, if she has named its sprig rightly.
-spec fn rightly_named_gap(round: Round) -> Gap? {
+// The round's sprig "between", if it has one and she has named it rightly.
+spec fn rightly_named_between(round: Round) -> Between? {
   :naming(it) = round else return none
-  :gap(gap) = it.subject else return none
+  :between(between) = it.subject else return none
   is_right = any name: Term {
-    gave(round, name) and name.feature == gap.stray.term.feature and name.covers(gap.specimen.sprig)
+    gave(round, name)
+      and name.feature == between.wrong_use.term.feature
+      and name.covers(between.specimen.sprig)
   }
 
-  if is_right { gap } else { none }
+  if is_right { between } else { none }
 }
 
 spec fn rightly_names_outside(round: Round, term: Term) -> Bool {
@@ -113,10 +115,11 @@ spec fn rightly_names_outside(round: Round, term: Term) -> Bool {
 }
 
 pub fn Round.write_up(self, edit notebook: Notebook) {
-  // Her answer is noted, and only a right answer about a gap clears anything.
+  // Her answer is noted, and only a right answer in a round "between" clears anything.
   claim every term: Term {
-    notebook.usages_of(term) == match rightly_named_gap(self) {
-      some(gap) => noted(self, old notebook, term).filter(usage => not gap.clears_spec(usage))
+    notebook.usages_of(term) == match rightly_named_between(self) {
+      some(between) =>
+        noted(self, old notebook, term).filter(usage => not between.clears_spec(usage))
       none => noted(self, old notebook, term)
     }
   }
@@ -186,29 +189,29 @@ pub fn Round.write_up(self, edit notebook: Notebook) {
     }
   }
 
-  if self is :naming(round) and round.subject is :gap(gap) {
-    if round.answer.says(term_of(round.sprig(), gap.stray.term.feature)) {
+  if self is :naming(round) and round.subject is :between(between) {
+    if round.answer.says(term_of(round.sprig(), between.wrong_use.term.feature)) {
       // Her answer was right, so it isn't among the uses that go.
-      prove rightly_named_gap(self) == gap
+      prove rightly_named_between(self) == between
       prove every term: Term {
-        if gave(self, term) { not gap.clears_spec(Usage { term, sprig: drawn(self) }) }
+        if gave(self, term) { not between.clears_spec(Usage { term, sprig: drawn(self) }) }
       }
 
       // A plain misuse that goes has the name that she has just given.
       prove every usage: Usage {
-        if gap.clears_spec(usage) and usage.is_plain_misuse() {
+        if between.clears_spec(usage) and usage.is_plain_misuse() {
           gave(self, usage.truth())
             and usage.truth().covers(drawn(self))
             and rightly_names_outside(self, usage.term)
         }
       }
 
-      gap.close(edit notebook)
+      between.clear_uses(edit notebook)
       prove every term: Term {
         notebook.usages_of(term)
-          == written.usages_of(term).filter(usage => not gap.clears_spec(usage))
+          == written.usages_of(term).filter(usage => not between.clears_spec(usage))
       } by {
-        filters_word_by_word(written.usages, term, usage => not gap.clears_spec(usage))
+        filters_word_by_word(written.usages, term, usage => not between.clears_spec(usage))
       }
     }
   }
@@ -246,9 +249,9 @@ test "moving the tooth slider of a smooth edge isn't evidence" {
   expect Round.shaping(round).usages() == [] and not round.is_ready()
 }
 
-test "a round about a gap that she hasn't answered clears nothing" {
-  stray = Usage { term: :lanceolate, sprig: Sprig { width: 62, widest: 27 } }
-  var notebook = Notebook { usages: [stray] }
-  Round.naming(Naming.of_gap(Gap(stray))).write_up(edit notebook)
-  expect notebook.usages == [stray]
+test "a round between that she hasn't answered clears nothing" {
+  wrong_use = Usage { term: :lanceolate, sprig: Sprig { width: 62, widest: 27 } }
+  var notebook = Notebook { usages: [wrong_use] }
+  Round.naming(Naming.of_between(Between(wrong_use))).write_up(edit notebook)
+  expect notebook.usages == [wrong_use]
 }

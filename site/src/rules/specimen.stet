@@ -2,7 +2,7 @@
 // terms.
 import random { Rng }
 
-import ./borders { example, heartland, is_clear, is_in_heartland, margin }
+import ./borders { example, clear_range, is_clear, is_in_clear_range, margin }
 import ./glossary { Term, stated, term_of }
 import ./hard { can_be_hard, hard_settings, is_hard_setting }
 import ./plants { Plant }
@@ -20,13 +20,13 @@ pub fn Specimen.near(rough: Sprig) -> Specimen {
   }
 
   sprig = Sprig.from_dials(dial => {
-    heartland(term_of(rough, dial.feature), dial).nearest(rough.at(dial))
+    clear_range(term_of(rough, dial.feature), dial).nearest(rough.at(dial))
   })
 
-  proof is_in_heartland(term_of(rough, :shape), sprig)
-  proof is_in_heartland(term_of(rough, :edge), sprig)
-  proof is_in_heartland(term_of(rough, :tip), sprig)
-  proof is_in_heartland(term_of(rough, :arrangement), sprig)
+  proof is_in_clear_range(term_of(rough, :shape), sprig)
+  proof is_in_clear_range(term_of(rough, :edge), sprig)
+  proof is_in_clear_range(term_of(rough, :tip), sprig)
+  proof is_in_clear_range(term_of(rough, :arrangement), sprig)
   Specimen { sprig }
 }
 
@@ -56,25 +56,26 @@ pub fn Specimen.pick(plant: Plant, edit rng: Rng) -> Specimen {
   var sprig = Sprig {}
   for at, dial in Dial.all {
     invariant every done in Dial.all[..at] {
-      heartland(plant.term_for(done.feature), done).has(sprig.at(done))
+      clear_range(plant.term_for(done.feature), done).has(sprig.at(done))
         and is_usual_setting(plant.term_for(done.feature), done, sprig.at(done))
     }
 
     term = plant.term_for(dial.feature)
-    range = heartland(term, dial)
+    range = clear_range(term, dial)
     sprig = sprig.turned(dial, (example(term).at(dial) + rng.between(range.low, range.high)) / 2)
   }
 
-  proof is_in_heartland(plant.shape, sprig)
-  proof is_in_heartland(plant.edge, sprig)
-  proof is_in_heartland(plant.tip, sprig)
-  proof is_in_heartland(plant.arrangement, sprig)
+  proof is_in_clear_range(plant.shape, sprig)
+  proof is_in_clear_range(plant.edge, sprig)
+  proof is_in_clear_range(plant.tip, sprig)
+  proof is_in_clear_range(plant.arrangement, sprig)
   Specimen.near(sprig)
 }
 
-// Whether a setting is at most halfway from the glossary's example to either end of the heartland.
+// Whether a setting is at most halfway from the glossary's example to either end of the clear
+// range.
 pub spec fn is_usual_setting(term: Term, dial: Dial, setting: Int) -> Bool {
-  (clear, typical) = (heartland(term, dial), example(term).at(dial))
+  (clear, typical) = (clear_range(term, dial), example(term).at(dial))
   (typical + clear.low) / 2 <= setting <= (typical + clear.high) / 2
 }
 
@@ -107,16 +108,16 @@ pub fn Specimen.hardened(self, words: [Term], edit rng: Rng) -> Specimen {
     leaves: @setting_for(:leaves, words, edit rng),
   }
 
-  proof is_in_heartland(term_of(@sprig, :shape), sprig)
-  proof is_in_heartland(term_of(@sprig, :edge), sprig)
-  proof is_in_heartland(term_of(@sprig, :tip), sprig)
-  proof is_in_heartland(term_of(@sprig, :arrangement), sprig)
+  proof is_in_clear_range(term_of(@sprig, :shape), sprig)
+  proof is_in_clear_range(term_of(@sprig, :edge), sprig)
+  proof is_in_clear_range(term_of(@sprig, :tip), sprig)
+  proof is_in_clear_range(term_of(@sprig, :arrangement), sprig)
   Specimen { sprig }
 }
 
 fn Specimen.setting_for(self, dial: Dial, hard_words: [Term], edit rng: Rng) -> Int {
   spec word = term_of(@sprig, dial.feature)
-  claim heartland(word, dial).has(result)
+  claim clear_range(word, dial).has(result)
   claim if hard_words.has(word) and can_be_hard(word) and stated(word, dial) != dial.range {
     is_hard_setting(word, dial, result)
   } else {

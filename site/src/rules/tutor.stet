@@ -1,7 +1,7 @@
 // Chooses each round.
 import random { Rng }
 
-import ./gap { gap_for }
+import ./between { between_for }
 import ./glossary { Term }
 import ./keying { Keying }
 import ./meaning { Finding, finding }
@@ -12,23 +12,23 @@ import ./round { Round }
 import ./shaping { Shaping }
 import ./sprig { Feature }
 
-// The rounds come in threes: one to shape, one to name, and one about a gap, if she has any.
+// The rounds come in threes: one to shape, one to name, and one "between", if there is one to ask.
 // A key round takes the place of any of those but the last.
 pub fn next_round(notebook: Notebook, edit rng: Rng) -> Round {
-  // While there's a gap to ask about, every third round is about one, and no other round is.
-  spec has_a_gap = any term: Term { gap_for(notebook, term) is not none }
-  claim (result is :naming(round) and round.subject is :gap(_))
-    == (notebook.rounds_done % 3 == 2 and has_a_gap)
-  claim if result is :naming(round) and round.subject is :gap(gap) {
-    notebook.usages.has(gap.stray)
-      and not gap.stray.fits()
-      and gap_for(notebook, gap.stray.term) == gap
+  // While there's a sprig "between" to ask about, every third round has one, and no other does.
+  spec has_a_between = any term: Term { between_for(notebook, term) is not none }
+  claim (result is :naming(round) and round.subject is :between(_))
+    == (notebook.rounds_done % 3 == 2 and has_a_between)
+  claim if result is :naming(round) and round.subject is :between(between) {
+    notebook.usages.has(between.wrong_use)
+      and not between.wrong_use.fits()
+      and between_for(notebook, between.wrong_use.term) == between
   }
 
-  // From round 10, every fifth round is a key round, unless it's about a gap. No other round is.
+  // From round 10, every fifth round is a key round, unless it's "between". No other round is.
   spec number = notebook.rounds_done + 1
   claim (result is :keying(_))
-    == (number >= 10 and number % 5 == 0 and not (number % 3 == 0 and has_a_gap))
+    == (number >= 10 and number % 5 == 0 and not (number % 3 == 0 and has_a_between))
   claim if result is :keying(round) and notebook.ticked.has(round.plant) {
     every plant: Plant { notebook.ticked.has(plant) }
   }
@@ -65,9 +65,9 @@ pub fn next_round(notebook: Notebook, edit rng: Rng) -> Round {
 
   turn = notebook.rounds_done % 3
   if turn == 2 {
-    gaps = Term.all.filter_map(term => gap_for(notebook, term))
-    prove gaps.is_empty() != has_a_gap
-    if rng.choice(gaps) is some(gap) { return :naming(Naming.of_gap(gap)) }
+    betweens = Term.all.filter_map(term => between_for(notebook, term))
+    prove betweens.is_empty() != has_a_between
+    if rng.choice(betweens) is some(between) { return :naming(Naming.of_between(between)) }
   }
 
   if notebook.rounds_done >= 9 and notebook.rounds_done % 5 == 4 {

@@ -24,11 +24,11 @@ test "rounds grow longer with practice" (seed: u32) {
   expect 2 <= words_in(after(12, seed)) <= 4
 }
 
-test "shaping, naming and gaps take turns" (seed: u32) {
+test "shaping rounds, naming rounds and rounds between take turns" (seed: u32) {
   usages: List<Usage> = [Usage { term: :linear, sprig: Sprig {} }]
   expect after(6, seed, usages: usages) is :shaping(_)
   expect after(7, seed, usages: usages) is :naming(plain) and plain.subject is :plant(_, _)
-  expect after(8, seed, usages: usages) is :naming(probe) and probe.subject is :gap(_)
+  expect after(8, seed, usages: usages) is :naming(probe) and probe.subject is :between(_)
 }
 
 // The numbers of the key rounds among the first thirty.
@@ -44,7 +44,7 @@ test "from round 10, every fifth is a key round, unless a round between is due" 
   usages: List<Usage> = [Usage { term: :linear, sprig: Sprig {} }]
   expect key_rounds(seed, usages) == [10, 20, 25]
   for number in [15, 30] {
-    expect after(number - 1, seed, usages: usages) is :naming(it) and it.subject is :gap(_)
+    expect after(number - 1, seed, usages: usages) is :naming(it) and it.subject is :between(_)
   }
 }
 
@@ -146,7 +146,7 @@ test "a misuse that no sprig between can clear is asked about once, and goes as 
     notebook.record(Usage { term: :lanceolate, sprig: Sprig { width: 23, widest: 62 } })
     play(edit notebook, edit rng, 2, term => term)
     expect finding(notebook, :lanceolate) is not :agrees_so_far
-      and gap_for(notebook, :lanceolate) is none
+      and between_for(notebook, :lanceolate) is none
 
     var rounds = 0
     while finding(notebook, :lanceolate) != :agrees_so_far {

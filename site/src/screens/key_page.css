@@ -2,7 +2,7 @@
 header { display: flex; flex-wrap: wrap; align-items: center; gap: 0.5rem 1rem }
 h2 { flex: 1 1 auto; font-size: 1.8rem }
 .tally { color: var(--primary-text); font-weight: 600 }
-.caution { padding-left: 0.7rem; border-left: 3px solid var(--stray) }
+.caution { padding-left: 0.7rem; border-left: 3px solid var(--wrong) }
 
 .couplets {
   margin: 0.6rem 0 0;

@@ -27,7 +27,7 @@ section { display: grid; align-content: start; gap: 0.4rem }
 .way { display: grid; gap: 0.15rem; margin: 0; padding: 0; font: 1.05rem var(--font-heading); list-style: none }
 .way li { display: flex; align-items: center; margin: 0 }
 .way b { flex: none; width: 1.75rem; color: var(--stem) }
-.way .wrong, .way .wrong b { color: var(--stray) }
+.way .wrong, .way .wrong b { color: var(--wrong) }
 .way .wrong { font-weight: 600 }
 .cross { display: flex; margin-left: 0.4rem }
 

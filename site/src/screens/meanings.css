@@ -29,8 +29,8 @@ h3 { margin: 1rem 0 0.35rem; font-family: var(--font-sans) }
 .words small { color: var(--muted-foreground); font-size: 0.75rem; line-height: 1.25 }
 .words .agrees { background: color-mix(in srgb, var(--leaf) 22%, var(--paper)) }
 .words .agrees small { color: var(--primary-text) }
-.words .troubled { background: color-mix(in srgb, var(--stray) 9%, var(--paper)) }
-.words .troubled small { color: var(--stray) }
+.words .troubled { background: color-mix(in srgb, var(--wrong) 9%, var(--paper)) }
+.words .troubled small { color: var(--wrong) }
 
 .afresh { margin-top: 1.25rem }
 

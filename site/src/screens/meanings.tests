@@ -47,7 +47,7 @@ test "a swap is shown first, and any word's own sprigs can be seen" {
     == ["Your “acute” reaches too far: it takes in sprigs that the glossary calls obtuse."]
   expect tab.attribute(css(".reference .blade"), "d") == leaf.outline_path(Sprig { tip: 67 })
   expect tab.texts(css(".usage figcaption")) == ["yours: fits", "yours: obtuse"]
-  expect tab.attribute(css(".usage.stray .blade"), "d") == leaf.outline_path(Sprig { tip: 140 })
+  expect tab.attribute(css(".usage.wrong-use .blade"), "d") == leaf.outline_path(Sprig { tip: 140 })
 }
 
 test "with no swap, a stretch is shown first, then a mistake, then a word that agrees so far" {
@@ -115,12 +115,12 @@ test "the map puts each answer on the right territory, with her meaning round th
 
   tab.click("Your meanings")
   expect tab.texts(css(".chosen")) == ["lanceolate"]
-  (fitting, stray) =
-    (tab.bounding_box(css(".dot:not(.stray)")), tab.bounding_box(css(".dot.stray")))
+  (fitting, wrong_use) =
+    (tab.bounding_box(css(".dot:not(.wrong-use)")), tab.bounding_box(css(".dot.wrong-use")))
   (glossarys, hers) = (tab.bounding_box(css(".chosen")), tab.bounding_box(css(".hers")))
-  expect is_in(fitting, glossarys) and not is_in(stray, glossarys)
-  expect is_in(stray, tab.bounding_box(css(".territory", text: "obovate")))
-  expect is_in(fitting, hers) and is_in(stray, hers)
+  expect is_in(fitting, glossarys) and not is_in(wrong_use, glossarys)
+  expect is_in(wrong_use, tab.bounding_box(css(".territory", text: "obovate")))
+  expect is_in(fitting, hers) and is_in(wrong_use, hers)
   expect not is_in(tab.bounding_box(css(".territory", text: "orbicular")), hers)
 }
 
@@ -128,12 +128,12 @@ test "a map of rows does the same" {
   tab = open_with(muddle)
   tab.click("Your meanings")
   tab.click(css("#word-acute"))
-  (fitting, stray) =
-    (tab.bounding_box(css(".dot:not(.stray)")), tab.bounding_box(css(".dot.stray")))
+  (fitting, wrong_use) =
+    (tab.bounding_box(css(".dot:not(.wrong-use)")), tab.bounding_box(css(".dot.wrong-use")))
   expect is_in(fitting, tab.bounding_box(css(".chosen")))
-  expect is_in(stray, tab.bounding_box(css(".territory", text: "obtuse")))
+  expect is_in(wrong_use, tab.bounding_box(css(".territory", text: "obtuse")))
   expect is_in(fitting, tab.bounding_box(css(".hers")))
-    and is_in(stray, tab.bounding_box(css(".hers")))
+    and is_in(wrong_use, tab.bounding_box(css(".hers")))
 }
 
 fn lanceolate_at(widths: [Int]) -> List<Usage> {

@@ -1,6 +1,6 @@
 // The bench for a naming round.
 import ../parts/actions { Actions }
-import ../parts/between { Between }
+import ../parts/between_pictures { BetweenPictures }
 import ../parts/lesson { Comparison, Lesson, RightName }
 import ../parts/sheet { Sheet }
 import ../rules/description { Description }
@@ -23,7 +23,9 @@ pub view NamingRound(round: Naming) {
         :checked => <Marks answer={round.answer} sprig={@sprig}/>
         :shown => <Answer features={round.features} sprig={@sprig}/>
       }
-      if session.stage != :open and round.subject is :gap(gap) { <Between gap={gap}/> }
+      if session.stage != :open and round.subject is :between(between) {
+        <BetweenPictures between={between}/>
+      }
       <Actions is_ready={round.is_ready()}/>
     </div>
   </div>
@@ -31,7 +33,7 @@ pub view NamingRound(round: Naming) {
 
 // The plant, a hard word or the term that's in doubt would be a clue, so it's only named afterward.
 view Heading(subject: Subject, hard_words: [Term]) {
-  live kind = if subject is :gap(_) { "Between two meanings" } else { "Name what's drawn" }
+  live kind = if subject is :between(_) { "Between two meanings" } else { "Name what's drawn" }
 
   <header>
     <p class="eyebrow">"Round {session.round_number} · {@kind}"</p>
@@ -42,9 +44,9 @@ view Heading(subject: Subject, hard_words: [Term]) {
         (:plant(plant, _), _) => <span>
           "Drawn after {plant.common_name}, " <i>{plant.latin_name}</i>
         </span>
-        (:gap(_), :open) => "It lies between your idea of a word and the glossary's."
-        (:gap(gap), _) => <span>
-          "It lies between your " <i>{gap.stray.term.name}</i> " and the glossary's."
+        (:between(_), :open) => "It lies between your idea of a word and the glossary's."
+        (:between(between), _) => <span>
+          "It lies between your " <i>{between.wrong_use.term.name}</i> " and the glossary's."
         </span>
       }
     </p>

@@ -59,7 +59,7 @@ test "a round that's half answered can't be checked" {
 }
 
 // She draws lanceolate 62% wide, and the third round comes back to that.
-fn open_gap_round() -> BrowserTab {
+fn open_round_between() -> BrowserTab {
   tab = open_tab("/")
   tab.type("Leaf width", "62")
   tab.type("Widest point", "27")
@@ -70,7 +70,7 @@ fn open_gap_round() -> BrowserTab {
 }
 
 test "a stretched term comes back as a sprig between the two meanings" {
-  tab = open_gap_round()
+  tab = open_round_between()
   expect tab.texts(css(".eyebrow")) == ["Round 3 · Between two meanings"]
   expect sprig_shown(tab) == Sprig { width: 50, widest: 27 }
   expect not tab.has_text(css(".bench header"), "lanceolate")
@@ -89,15 +89,15 @@ test "a stretched term comes back as a sprig between the two meanings" {
   expect saved_notebook(tab).usages_of(:lanceolate).map(it => it.sprig.width) == [62, 50]
 }
 
-test "naming the sprig between rightly takes the stray out of the notebook" {
-  tab = open_gap_round()
+test "naming the sprig between rightly clears the wrong use" {
+  tab = open_round_between()
   tab.click("ovate")
   tab.click("Check")
   expect saved_notebook(tab).usages.map(it => it.term) == [:ovate]
 }
 
-test "being shown the answer leaves the stray where it was" {
-  tab = open_gap_round()
+test "being shown the answer leaves the wrong use where it was" {
+  tab = open_round_between()
   tab.click("ovate")
   tab.click("I don't know")
   expect saved_notebook(tab).usages.map(it => it.term) == [:lanceolate]

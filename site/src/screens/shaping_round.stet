@@ -1,8 +1,8 @@
 // The bench for a shaping round.
 import ../parts/actions { Actions }
 import ../parts/controls { Controls }
-import ../parts/ring { Ring }
 import ../parts/lesson { Comparison, Lesson }
+import ../parts/ring { Ring }
 import ../parts/sheet { Sheet }
 import ../rules/description { Description }
 import ../rules/glossary { term_of }

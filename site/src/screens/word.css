@@ -18,5 +18,5 @@ h2 small { color: var(--muted-foreground); font: 0.9rem var(--font-sans) }
 figure { margin: 0; text-align: center }
 figcaption { margin-top: 0.25rem; font: italic 0.9rem/1.15 var(--font-heading) }
 .reference figcaption { color: var(--primary-text) }
-.stray { --leaf: var(--stray-leaf); --leaf-behind: var(--stray-leaf); --leaf-ink: var(--stray) }
-.stray figcaption { color: var(--stray) }
+.wrong-use { --leaf: var(--wrong-leaf); --leaf-behind: var(--wrong-leaf); --leaf-ink: var(--wrong) }
+.wrong-use figcaption { color: var(--wrong) }

@@ -1,14 +1,14 @@
-// After a round about a gap: her sprig, the one that she was asked about, and the glossary's.
+// After a round "between": her sprig, the one that she was asked about, and the glossary's.
+import ../rules/between { Between }
 import ../rules/borders { example }
-import ../rules/gap { Gap }
 import ../rules/glossary { term_of }
 import ./pictures { FeaturePicture }
 
-pub view Between(gap: Gap) {
-  live term = gap.stray.term
+pub view BetweenPictures(between: Between) {
+  live term = between.wrong_use.term
   live stops = [
-    (gap.stray.sprig, "Your “{@term.name}”"),
-    (gap.specimen.sprig, "This one: {term_of(gap.specimen.sprig, @term.feature).name}"),
+    (between.wrong_use.sprig, "Your “{@term.name}”"),
+    (between.specimen.sprig, "This one: {term_of(between.specimen.sprig, @term.feature).name}"),
     (example(@term), "The glossary's “{@term.name}”"),
   ]
 
@@ -18,7 +18,7 @@ pub view Between(gap: Gap) {
         // All three are on the same plain sprig, so that only this feature differs.
         <div>
           <FeaturePicture
-            sprig={gap.specimen.sprig.grafted(@term.feature, sprig)}
+            sprig={between.specimen.sprig.grafted(@term.feature, sprig)}
             feature={@term.feature}
           />
         </div>

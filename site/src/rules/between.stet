@@ -1,5 +1,6 @@
-// Finds a sprig that lies between the learner's meaning of a term and the glossary's.
-import ./borders { example, is_clear, is_in_heartland }
+// Finds a sprig "between": one that lies between the learner's meaning of a term and the
+// glossary's.
+import ./borders { example, is_clear, is_in_clear_range }
 import ./glossary { Term, stated, term_of }
 import ./notebook { Notebook, Usage }
 import ./specimen { Specimen }
@@ -14,66 +15,73 @@ fn is_between(value: Int, one_end: Int, other_end: Int) -> Bool {
   one_end <= value <= other_end or other_end <= value <= one_end
 }
 
-// `stray` is a sprig that she gave a term to, and the glossary doesn't.
-pub type Gap { pub readonly stray: Usage, pub readonly specimen: Specimen }
+// A sprig "between", and the wrong use of hers that it was found from.
+pub type Between { pub readonly wrong_use: Usage, pub readonly specimen: Specimen }
   // On each dial of the term's feature, the specimen is between hers and the glossary's example.
   claim every dial: Dial {
-    dial.feature != @stray.term.feature
-      or is_between(@specimen.sprig.at(dial), @stray.sprig.at(dial), example(@stray.term).at(dial))
+    dial.feature != @wrong_use.term.feature
+      or is_between(
+        @specimen.sprig.at(dial),
+        @wrong_use.sprig.at(dial),
+        example(@wrong_use.term).at(dial),
+      )
   }
   // If hers is clear of the borders, the glossary has the same word for both.
-  claim if is_clear(@stray.sprig, @stray.term.feature) { @stray.truth().covers(@specimen.sprig) }
-
-pub fn Gap.new(stray: Usage) -> Gap {
-  claim result.stray == stray
-  claim if is_clear(stray.sprig, stray.term.feature) and not stray.fits() {
-    not stray.term.covers(result.specimen.sprig)
+  claim if is_clear(@wrong_use.sprig, @wrong_use.term.feature) {
+    @wrong_use.truth().covers(@specimen.sprig)
   }
 
-  feature = stray.term.feature
-  chosen = on_the_way(stray, step_to_try(stray))
+pub fn Between.new(wrong_use: Usage) -> Between {
+  claim result.wrong_use == wrong_use
+  claim if is_clear(wrong_use.sprig, wrong_use.term.feature) and not wrong_use.fits() {
+    not wrong_use.term.covers(result.specimen.sprig)
+  }
+
+  feature = wrong_use.term.feature
+  chosen = on_the_way(wrong_use, step_to_try(wrong_use))
 
   // The other features are plain, so that they don't distract.
   rough = example(term_of(chosen, feature)).grafted(feature, chosen)
-  proof is_in_heartland(term_of(chosen, feature), rough)
-  Gap { stray, specimen: Specimen.near(rough) }
+  proof is_in_clear_range(term_of(chosen, feature), rough)
+  Between { wrong_use, specimen: Specimen.near(rough) }
 }
 
 // This is halfway across the disputed ground, so each wrong answer brings the next sprig closer to
 // the border. None comes nearer than the margin, so after a near miss there may be no disputed
 // ground to use. Then it's the first clear step on the glossary's side.
-fn step_to_try(stray: Usage) -> Step {
-  claim is_clear(on_the_way(stray, result), stray.term.feature)
-  claim if is_clear(stray.sprig, stray.term.feature) and not stray.fits() {
-    not stray.term.covers(on_the_way(stray, result))
+fn step_to_try(wrong_use: Usage) -> Step {
+  claim is_clear(on_the_way(wrong_use, result), wrong_use.term.feature)
+  claim if is_clear(wrong_use.sprig, wrong_use.term.feature) and not wrong_use.fits() {
+    not wrong_use.term.covers(on_the_way(wrong_use, result))
   }
 
-  claim if is_clear(stray.sprig, stray.term.feature) {
-    stray.truth().covers(on_the_way(stray, result))
+  claim if is_clear(wrong_use.sprig, wrong_use.term.feature) {
+    wrong_use.truth().covers(on_the_way(wrong_use, result))
   }
 
-  feature = stray.term.feature
+  feature = wrong_use.term.feature
   steps = List.filled_by(last_step, step => Step(step))
-  clear = steps.filter(step => is_clear(on_the_way(stray, step), feature))
-  prove steps[0] == 0 and on_the_way(stray, steps[0]) == stray.sprig
-  prove if is_clear(stray.sprig, feature) { clear.first() == 0 }
+  clear = steps.filter(step => is_clear(on_the_way(wrong_use, step), feature))
+  prove steps[0] == 0 and on_the_way(wrong_use, steps[0]) == wrong_use.sprig
+  prove if is_clear(wrong_use.sprig, feature) { clear.first() == 0 }
   first = clear.first() else return last_step
-  ground = term_of(on_the_way(stray, first), feature)
-  disputed = clear.filter(step => ground != stray.term and ground.covers(on_the_way(stray, step)))
+  ground = term_of(on_the_way(wrong_use, first), feature)
+  disputed =
+    clear.filter(step => ground != wrong_use.term and ground.covers(on_the_way(wrong_use, step)))
   disputed.get(disputed.size / 2) else first
 }
 
-// The sprig that's this many steps from her stray toward the glossary's example.
-fn on_the_way(stray: Usage, step: Step) -> Sprig {
+// The sprig that's this many steps from her wrong use toward the glossary's example.
+fn on_the_way(wrong_use: Usage, step: Step) -> Sprig {
   claim every dial: Dial {
-    is_between(result.at(dial), stray.sprig.at(dial), example(stray.term).at(dial))
+    is_between(result.at(dial), wrong_use.sprig.at(dial), example(wrong_use.term).at(dial))
   }
 
-  claim if step == 0 { result == stray.sprig }
-  claim if step == last_step { result == example(stray.term) }
+  claim if step == 0 { result == wrong_use.sprig }
+  claim if step == last_step { result == example(wrong_use.term) }
 
-  goal = example(stray.term)
-  Sprig.from_dials(dial => part_way(stray.sprig.at(dial), goal.at(dial), step))
+  goal = example(wrong_use.term)
+  Sprig.from_dials(dial => part_way(wrong_use.sprig.at(dial), goal.at(dial), step))
 }
 
 // This rounds toward `to`, so that the first step always moves.
@@ -83,19 +91,21 @@ fn part_way(from: Int, to: Int, step: Step) -> Int {
   to + (from - to) * (last_step - step) / last_step
 }
 
-// The gap to ask her about, if there's anything to learn by asking.
-pub fn gap_for(notebook: Notebook, term: Term) -> Gap? {
+// The sprig "between" to ask her about, if there's anything to learn by asking.
+pub fn between_for(notebook: Notebook, term: Term) -> Between? {
   // She's asked again about a sprig that she has named rightly only if that would now clear her
   // wrong use. Otherwise the repeats would pile up as newer uses, and push it out.
-  claim if result is some(gap) {
-    gap.clears_spec(gap.stray) or every it in notebook.usages {
-      not (it.sprig == gap.specimen.sprig and it.term.feature == term.feature and it.fits())
+  claim if result is some(between) {
+    between.clears_spec(between.wrong_use) or every it in notebook.usages {
+      not (it.sprig == between.specimen.sprig and it.term.feature == term.feature and it.fits())
     }
   }
 
-  // Nothing else holds a gap back, so a wrong use that's clear of the borders always has one.
-  claim result == match latest_gap(notebook, term) {
-    some(gap) if gap.clears_spec(gap.stray) or not gap.was_named_rightly(notebook) => some(gap)
+  // Nothing else holds one back, so a wrong use that's clear of the borders always has one.
+  claim result == match latest_between(notebook, term) {
+    some(between)
+      if between.clears_spec(between.wrong_use) or not between.was_named_rightly(notebook) =>
+        some(between)
     else => none
   }
 
@@ -103,43 +113,47 @@ pub fn gap_for(notebook: Notebook, term: Term) -> Gap? {
     if it.misuses(term) and is_clear(it.sprig, term.feature) { result is not none }
   }
 
-  gap = try latest_gap(notebook, term)
-  if gap.clears(gap.stray) or not gap.was_named_rightly(notebook) { gap } else { none }
+  between = try latest_between(notebook, term)
+  if between.clears(between.wrong_use) or not between.was_named_rightly(notebook) {
+    between
+  } else {
+    none
+  }
 }
 
-fn Gap.was_named_rightly(self, notebook: Notebook) -> Bool {
+fn Between.was_named_rightly(self, notebook: Notebook) -> Bool {
   claim result == any it in notebook.usages {
-    it.sprig == @specimen.sprig and it.term.feature == @stray.term.feature and it.fits()
+    it.sprig == @specimen.sprig and it.term.feature == @wrong_use.term.feature and it.fits()
   }
 
   sprig = @specimen.sprig
-  notebook.usages.has(Usage { term: term_of(sprig, @stray.term.feature), sprig })
+  notebook.usages.has(Usage { term: term_of(sprig, @wrong_use.term.feature), sprig })
 }
 
 // Her latest wrong use of a term is the best guide to what she means by it now. One that's clear of
 // the borders comes first, since there's sure to be disputed ground to ask about.
-fn latest_gap(notebook: Notebook, term: Term) -> Gap? {
+fn latest_between(notebook: Notebook, term: Term) -> Between? {
   claim (result is none) == every it in notebook.usages { it.term != term or it.fits() }
 
   // While she has misused the term well clear of a border, she's asked about a sprig that it
   // doesn't cover, since only that can show whether she still does.
   claim every it in notebook.usages {
     if it.term == term and not it.fits() and is_clear(it.sprig, term.feature) {
-      result is some(gap)
-        and gap.stray.term == term
-        and not term.covers(gap.specimen.sprig)
-        and is_clear(gap.stray.sprig, term.feature)
+      result is some(between)
+        and between.wrong_use.term == term
+        and not term.covers(between.specimen.sprig)
+        and is_clear(between.wrong_use.sprig, term.feature)
     }
   }
 
-  // The gap is from a wrong use of hers. It passes over a later one only to keep clear of the
+  // It comes from a wrong use of hers. It passes over a later one only to keep clear of the
   // borders.
   spec usages = notebook.usages
-  claim if result is some(gap) {
-    gap.stray.misuses(term) and any at in 0..usages.size {
-      usages[at] == gap.stray and every later in at + 1..usages.size {
+  claim if result is some(between) {
+    between.wrong_use.misuses(term) and any at in 0..usages.size {
+      usages[at] == between.wrong_use and every later in at + 1..usages.size {
         if usages[later].misuses(term) {
-          is_clear(gap.stray.sprig, term.feature)
+          is_clear(between.wrong_use.sprig, term.feature)
             and not is_clear(usages[later].sprig, term.feature)
         }
       }
@@ -147,20 +161,20 @@ fn latest_gap(notebook: Notebook, term: Term) -> Gap? {
   }
 
   clear = notebook.usages.last_where(it => it.misuses(term) and is_clear(it.sprig, term.feature))
-  Gap(clear else try notebook.usages.last_where(it => it.misuses(term)))
+  Between(clear else try notebook.usages.last_where(it => it.misuses(term)))
 }
 
 // Once she names the specimen rightly, her meaning no longer reaches that far. So this takes out
 // her wrong uses of the term that lie at or beyond it. Unless the specimen has the same name as her
-// stray, she may have named it by her old meaning, so then only the near misses among them go.
-pub fn Gap.close(self, edit notebook: Notebook) {
+// wrong use, she may have named it by her old meaning, so then only the near misses among them go.
+pub fn Between.clear_uses(self, edit notebook: Notebook) {
   claim notebook.usages == old notebook.usages.filter(usage => not @clears_spec(usage))
   claim notebook.rounds_done == old notebook.rounds_done
-  claim not notebook.usages.has(@stray)
-    or @stray.fits()
-    or (@stray.is_plain_misuse() and not @stray.truth().covers(@specimen.sprig))
+  claim not notebook.usages.has(@wrong_use)
+    or @wrong_use.fits()
+    or (@wrong_use.is_plain_misuse() and not @wrong_use.truth().covers(@specimen.sprig))
   claim every usage in old notebook.usages {
-    if usage.fits() or usage.term != @stray.term { notebook.usages.has(usage) }
+    if usage.fits() or usage.term != @wrong_use.term { notebook.usages.has(usage) }
   }
 
   // A sprig that the term really covers can't show that she has stopped stretching it.
@@ -187,23 +201,23 @@ pub fn Gap.close(self, edit notebook: Notebook) {
 
   // Nor for a use on another word's ground, which is a different confusion.
   claim every usage in old notebook.usages {
-    if not @stray.truth().covers(usage.sprig) { notebook.usages.has(usage) }
+    if not @wrong_use.truth().covers(usage.sprig) { notebook.usages.has(usage) }
   }
 
   notebook.usages.retain(usage => not @clears(usage))
 }
 
-fn Gap.clears(self, usage: Usage) -> Bool {
+fn Between.clears(self, usage: Usage) -> Bool {
   claim result == @clears_spec(usage)
 
-  has_same_name = @stray.truth().covers(@specimen.sprig)
+  has_same_name = @wrong_use.truth().covers(@specimen.sprig)
   not usage.fits() and (has_same_name or not usage.is_plain_misuse()) and @is_passed_by(usage)
 }
 
 // Whether a use lies at or beyond the specimen. On a dial where the use is within the term's range,
 // the specimen has to be too, or it could be told apart by something that the use doesn't share.
-fn Gap.is_passed_by(self, usage: Usage) -> Bool {
-  usage.term == @stray.term and usage.truth() == @stray.truth() and Dial.all.all(dial => {
+fn Between.is_passed_by(self, usage: Usage) -> Bool {
+  usage.term == @wrong_use.term and usage.truth() == @wrong_use.truth() and Dial.all.all(dial => {
     (range, hers, shown) =
       (stated(usage.term, dial), usage.sprig.at(dial), @specimen.sprig.at(dial))
     if range.has(hers) {
@@ -215,8 +229,8 @@ fn Gap.is_passed_by(self, usage: Usage) -> Bool {
 }
 
 // The README's rule for which uses a right answer clears. `clears` is proved to follow it.
-pub spec fn Gap.clears_spec(self, usage: Usage) -> Bool {
-  (term, shown) = (@stray.term, @specimen.sprig)
+pub spec fn Between.clears_spec(self, usage: Usage) -> Bool {
+  (term, shown) = (@wrong_use.term, @specimen.sprig)
   is_at_or_beyond = every dial: Dial {
     if usage.sprig.at(dial) > stated(term, dial).high {
       example(term).at(dial) <= shown.at(dial) <= usage.sprig.at(dial)
@@ -229,7 +243,7 @@ pub spec fn Gap.clears_spec(self, usage: Usage) -> Bool {
 
   usage.term == term
     and not term.covers(usage.sprig)
-    and @stray.truth().covers(usage.sprig)
+    and @wrong_use.truth().covers(usage.sprig)
     and is_at_or_beyond
     and (usage.truth().covers(shown) or not usage.is_plain_misuse())
 }
