@@ -2,7 +2,7 @@
 // glossary's.
 import ./borders { example, is_clear, is_in_clear_range }
 import ./glossary { Term, stated, term_of }
-import ./notebook { Notebook, Usage }
+import ./notebook { Notebook, Usage, filters_word_by_word }
 import ./specimen { Specimen }
 import ./sprig { Dial, Sprig }
 
@@ -169,27 +169,35 @@ fn latest_between(notebook: Notebook, term: Term) -> Between? {
 // wrong use, she may have named it by her old meaning, so then only the near misses among them go.
 pub fn Between.clear_uses(self, edit notebook: Notebook) {
   claim notebook.usages == old notebook.usages.filter(usage => not @clears_spec(usage))
+  claim every term: Term {
+    notebook.usages_of(term) == (old notebook).usages_of(term).filter(it => not @clears_spec(it))
+  } by {
+    filters_word_by_word(old notebook.usages, term, it => not @clears_spec(it))
+  }
+
   claim notebook.rounds_done == old notebook.rounds_done
+
+  // The wrong use that the round came from goes, unless it's a plain misuse that has to stay.
   claim not notebook.usages.has(@wrong_use)
-    or @wrong_use.fits()
-    or (@wrong_use.is_plain_misuse() and not @wrong_use.truth().covers(@specimen.sprig))
+      or @wrong_use.fits()
+      or (@wrong_use.is_plain_misuse() and not @wrong_use.truth().covers(@specimen.sprig)) by {
+    prove lies_at_or_beyond(@wrong_use, @specimen)
+  }
+
+  // Her right uses stay, and so does every use of another term.
   claim every usage in old notebook.usages {
     if usage.fits() or usage.term != @wrong_use.term { notebook.usages.has(usage) }
   }
 
-  // A sprig that the term really covers can't show that she has stopped stretching it.
-  claim every usage in old notebook.usages {
-    if usage.is_plain_misuse() and usage.term.covers(@specimen.sprig) { notebook.usages.has(usage) }
-  }
-
-  // Nor can a third word's sprig show that she has stopped confusing the other two.
+  // A plain misuse stays unless the specimen has the word that she should have used. A sprig of the
+  // term itself, or of a third word, can't show that she has stopped confusing the two.
   claim every usage in old notebook.usages {
     if usage.is_plain_misuse() and not usage.truth().covers(@specimen.sprig) {
       notebook.usages.has(usage)
     }
   }
 
-  // Nor can it speak for a use that's nearer to the term than it is, on any dial.
+  // A use stays if it's nearer to the term than the specimen is, on any dial.
   claim every usage in old notebook.usages {
     if any dial: Dial {
       distance_outside(usage.term, usage.sprig, dial)
@@ -199,7 +207,7 @@ pub fn Between.clear_uses(self, edit notebook: Notebook) {
     }
   }
 
-  // Nor for a use on another word's ground, which is a different confusion.
+  // So does a use on another word's ground, which is a different confusion.
   claim every usage in old notebook.usages {
     if not @wrong_use.truth().covers(usage.sprig) { notebook.usages.has(usage) }
   }
@@ -210,16 +218,18 @@ pub fn Between.clear_uses(self, edit notebook: Notebook) {
 fn Between.clears(self, usage: Usage) -> Bool {
   claim result == @clears_spec(usage)
 
+  is_same_confusion = usage.misuses(@wrong_use.term) and usage.truth() == @wrong_use.truth()
   has_same_name = @wrong_use.truth().covers(@specimen.sprig)
-  not usage.fits() and (has_same_name or not usage.is_plain_misuse()) and @is_passed_by(usage)
+  is_same_confusion
+    and (has_same_name or not usage.is_plain_misuse())
+    and lies_at_or_beyond(usage, @specimen)
 }
 
-// Whether a use lies at or beyond the specimen. On a dial where the use is within the term's range,
-// the specimen has to be too, or it could be told apart by something that the use doesn't share.
-fn Between.is_passed_by(self, usage: Usage) -> Bool {
-  usage.term == @wrong_use.term and usage.truth() == @wrong_use.truth() and Dial.all.all(dial => {
-    (range, hers, shown) =
-      (stated(usage.term, dial), usage.sprig.at(dial), @specimen.sprig.at(dial))
+// On a dial where the use is within the term's range, the specimen has to be too, or it could be
+// told apart by something that the use doesn't share.
+fn lies_at_or_beyond(usage: Usage, specimen: Specimen) -> Bool {
+  Dial.all.all(dial => {
+    (range, hers, shown) = (stated(usage.term, dial), usage.sprig.at(dial), specimen.sprig.at(dial))
     if range.has(hers) {
       range.has(shown)
     } else {

@@ -5,7 +5,7 @@ import ./glossary { Term, term_of }
 import ./key { way_to }
 import ./keying { Keying }
 import ./naming { Naming }
-import ./notebook { Notebook, Usage, filters_word_by_word, latest_five }
+import ./notebook { Notebook, Usage, latest_five }
 import ./plants { Plant }
 import ./shaping { Shaping }
 import ./sprig { Sprig }
@@ -97,7 +97,17 @@ spec fn noted(round: Round, before: Notebook, term: Term) -> [Usage] {
 }
 
 // The round's sprig "between", if it has one and she has named it rightly.
-spec fn rightly_named_between(round: Round) -> Between? {
+fn Round.rightly_named_between(self) -> Between? {
+  claim result == rightly_named_between_spec(self)
+
+  :naming(round) = self else return none
+  :between(between) = round.subject else return none
+  right_name = term_of(round.sprig(), between.wrong_use.term.feature)
+  if round.answer.says(right_name) { between } else { none }
+}
+
+// The rule that `rightly_named_between` is proved to follow.
+spec fn rightly_named_between_spec(round: Round) -> Between? {
   :naming(it) = round else return none
   :between(between) = it.subject else return none
   is_right = any name: Term {
@@ -109,15 +119,17 @@ spec fn rightly_named_between(round: Round) -> Between? {
   if is_right { between } else { none }
 }
 
-spec fn rightly_names_outside(round: Round, term: Term) -> Bool {
-  name = term_of(drawn(round), term.feature)
-  round is :naming(_) and gave(round, name) and name != term
+// Whether she was asked to name the sprig, and rightly gave it this word.
+spec fn rightly_names(round: Round, term: Term) -> Bool {
+  round is :naming(_) and gave(round, term) and term.covers(drawn(round))
 }
 
+// Notes her answer, ticks or unticks a key round's plant, and clears the mistakes that a right
+// answer "between" makes up for.
 pub fn Round.write_up(self, edit notebook: Notebook) {
   // Her answer is noted, and only a right answer in a round "between" clears anything.
   claim every term: Term {
-    notebook.usages_of(term) == match rightly_named_between(self) {
+    notebook.usages_of(term) == match rightly_named_between_spec(self) {
       some(between) =>
         noted(self, old notebook, term).filter(usage => not between.clears_spec(usage))
       none => noted(self, old notebook, term)
@@ -146,75 +158,26 @@ pub fn Round.write_up(self, edit notebook: Notebook) {
   // No word that she gave goes missing, whatever is cleared.
   claim every term: Term {
     if gave(self, term) { notebook.usages.has(Usage { term, sprig: drawn(self) }) }
+  } by {
+    her_answer_is_kept(self, old notebook, term)
   }
 
-  // A plain misuse goes only by five newer uses, or by a right answer outside the word.
+  // A plain misuse goes only by five newer uses, or when she rightly names a sprig with the word
+  // that she should have used.
   claim every term: Term {
     uses = (old notebook).usages_of(term)
     every at in 0..uses.size {
       if uses[at].is_plain_misuse() and not notebook.usages.has(uses[at]) {
-        (gave(self, term) and uses.size - at >= 5) or rightly_names_outside(self, term)
+        (gave(self, term) and uses.size - at >= 5) or rightly_names(self, uses[at].truth())
       }
     }
-  }
-
-  // That right answer has to be the very word that she should have used.
-  claim every term: Term {
-    uses = (old notebook).usages_of(term)
-    every at in 0..uses.size {
-      if uses[at].is_plain_misuse() and not notebook.usages.has(uses[at]) {
-        (gave(self, term) and uses.size - at >= 5)
-          or (gave(self, uses[at].truth()) and uses[at].truth().covers(drawn(self)))
-      }
-    }
+  } by {
+    what_a_round_takes_out(self, old notebook, term)
   }
 
   @note_answer(edit notebook)
   if self is :keying(round) { notebook.set_tick(round.plant, round.is_right()) }
-
-  // Noting her answer adds each word, and drops only a use that now has five newer ones.
-  spec written = notebook
-  prove every term: Term {
-    if gave(self, term) { written.usages.has(Usage { term, sprig: drawn(self) }) }
-  } by {
-    prove if gave(self, term) {
-      written.usages_of(term).last() == Usage { term, sprig: drawn(self) }
-    }
-  }
-
-  prove every term: Term {
-    uses = (old notebook).usages_of(term)
-    every at in 0..uses.size {
-      (gave(self, term) and uses.size - at >= 5) or written.usages_of(term).has(uses[at])
-    }
-  }
-
-  if self is :naming(round) and round.subject is :between(between) {
-    if round.answer.says(term_of(round.sprig(), between.wrong_use.term.feature)) {
-      // Her answer was right, so it isn't among the uses that go.
-      prove rightly_named_between(self) == between
-      prove every term: Term {
-        if gave(self, term) { not between.clears_spec(Usage { term, sprig: drawn(self) }) }
-      }
-
-      // A plain misuse that goes has the name that she has just given.
-      prove every usage: Usage {
-        if between.clears_spec(usage) and usage.is_plain_misuse() {
-          gave(self, usage.truth())
-            and usage.truth().covers(drawn(self))
-            and rightly_names_outside(self, usage.term)
-        }
-      }
-
-      between.clear_uses(edit notebook)
-      prove every term: Term {
-        notebook.usages_of(term)
-          == written.usages_of(term).filter(usage => not between.clears_spec(usage))
-      } by {
-        filters_word_by_word(written.usages, term, usage => not between.clears_spec(usage))
-      }
-    }
-  }
+  if @rightly_named_between() is some(between) { between.clear_uses(edit notebook) }
 }
 
 fn Round.note_answer(self, edit notebook: Notebook) {
@@ -233,6 +196,32 @@ fn Round.note_answer(self, edit notebook: Notebook) {
     }
 
     notebook.record(usage)
+  }
+}
+
+// A word that she gave is its newest use, and isn't among those that the round clears.
+proof fn her_answer_is_kept(round: Round, before: Notebook, term: Term) {
+  spec given = Usage { term, sprig: drawn(round) }
+  claim if gave(round, term) { noted(round, before, term).has(given) }
+  claim if gave(round, term) and rightly_named_between_spec(round) is some(between) {
+    not between.clears_spec(given)
+  }
+
+  prove if gave(round, term) { noted(round, before, term).last() == given }
+}
+
+// Noting drops only a use with five newer ones. A plain misuse that's then cleared has the name
+// that she has just given.
+proof fn what_a_round_takes_out(round: Round, before: Notebook, term: Term) {
+  spec uses = before.usages_of(term)
+  claim every at in 0..uses.size {
+    (gave(round, term) and uses.size - at >= 5) or noted(round, before, term).has(uses[at])
+  }
+
+  claim every usage: Usage {
+    if rightly_named_between_spec(round) is some(between) and between.clears_spec(usage) {
+      not usage.is_plain_misuse() or rightly_names(round, usage.truth())
+    }
   }
 }
 
