@@ -1,9 +1,8 @@
 import ./borders { example }
-import ./glossary { stated, term_of, terms_for }
-import ./key { leads_of }
+import ./glossary { term_of, terms_for }
+import ./learner { Learner }
 import ./notebook { Usage }
-import ./span { Span, span }
-import ./sprig { Dial, Sprig }
+import ./sprig { Sprig }
 
 fn after(rounds_done: Size, seed: u32, usages: List<Usage> = []) -> Round {
   var rng = random.new(seed)
@@ -69,62 +68,25 @@ test "a key round draws any of the unticked plants, and any plant at all once th
   }
 }
 
-// Keys out the sprig as someone who has this name for each feature. Where neither lead has it, she
-// takes the second.
-fn key_out(edit round: Keying, name: fn(Feature) -> Term) {
-  while round.place() is :couplet(couplet) {
-    first = leads_of(couplet)[0]
-    round.follow(if first.words().has(name(first.feature())) { :first } else { :second })
-  }
-}
-
-// Plays rounds as someone who takes each term to mean `belief(term)`, which has to be its own
-// inverse. She never gives a word that she doesn't mean, so if neither lead of a couplet has her
-// word, she says that she doesn't know.
-fn play(edit notebook: Notebook, edit rng: Rng, rounds: Int, belief: fn(Term) -> Term) {
-  for _ in 0..rounds {
-    var round = next_round(notebook, edit rng), has_guessed = false
-    match edit round {
-      :shaping(it) => for term in it.description.terms() {
-        it.reshape(it.sprig.grafted(term.feature, example(belief(term))))
-      }
-      :naming(it) => for feature in Feature.all { it.choose(belief(term_of(it.sprig(), feature))) }
-      :keying(it) => {
-        sprig = it.specimen.sprig
-        key_out(edit it, feature => belief(term_of(sprig, feature)))
-        has_guessed =
-          it.taken.any(lead => not lead.words().has(belief(term_of(sprig, lead.feature()))))
-      }
-    }
-
-    if not has_guessed { round.write_up(edit notebook) }
-    notebook.rounds_done += 1
-  }
-}
-
-table with_eggs_swapped(term: Term) -> Term {
-  :ovate   => :obovate
-  :obovate => :ovate
-  else     => term
-}
-
 test "a learner's swap is found, no other is invented, and it clears once she has learnt" {
   var notebook = Notebook {}, rng = random.new(each(0..4))
-  play(edit notebook, edit rng, 120, term => with_eggs_swapped(term))
+  for _ in 0..120 {
+    _ = Learner.careful_swapper(:ovate, :obovate).play_next(edit notebook, edit rng)
+  }
+
   expect finding(notebook, :ovate) == :swapped(:obovate)
   expect Term.all.filter(term => finding(notebook, term) is not :agrees_so_far | :untried)
     == [:ovate, :obovate]
 
-  play(edit notebook, edit rng, 60, term => term)
+  for _ in 0..60 { _ = Learner.expert.play_next(edit notebook, edit rng) }
   expect Term.all.all(term => finding(notebook, term) == :agrees_so_far)
 }
 
 test "key rounds alone can show that she has ovate and obovate swapped" {
   var notebook = Notebook {}, rng = random.new(1)
+  learner = Learner.careful_swapper(:ovate, :obovate)
   for plant in [Plant.marri, :templetonia] {
-    var round = Keying(plant, edit rng)
-    key_out(edit round, feature => with_eggs_swapped(plant.term_for(feature)))
-    Round.keying(round).write_up(edit notebook)
+    _ = learner.play(:keying(Keying(plant, edit rng)), edit notebook, edit rng)
   }
 
   expect finding(notebook, :ovate) == :swapped(:obovate)
@@ -132,11 +94,9 @@ test "key rounds alone can show that she has ovate and obovate swapped" {
 
 test "a guess between two leads that she doesn't mean is noted like any other wrong lead" {
   var notebook = Notebook {}, rng = random.new(1)
-  var round = Keying(:parrot_bush, edit rng)
-  sprig = round.specimen.sprig
-  key_out(edit round, feature => with_eggs_swapped(term_of(sprig, feature)))
-  Round.keying(round).write_up(edit notebook)
-  expect notebook.usages == [Usage { term: :orbicular, sprig }]
+  round = Keying(:parrot_bush, edit rng)
+  _ = Learner.careless_swapper(:ovate, :obovate).play(:keying(round), edit notebook, edit rng)
+  expect notebook.usages == [Usage { term: :orbicular, sprig: round.specimen.sprig }]
 }
 
 test "a misuse that no sprig between can clear is asked about once, and goes as she practises" {
@@ -144,14 +104,14 @@ test "a misuse that no sprig between can clear is asked about once, and goes as 
   for seed in 0..20 {
     var notebook = Notebook { rounds_done: 1 }, rng = random.new(seed)
     notebook.record(Usage { term: :lanceolate, sprig: Sprig { width: 23, widest: 62 } })
-    play(edit notebook, edit rng, 2, term => term)
+    for _ in 0..2 { _ = Learner.expert.play_next(edit notebook, edit rng) }
     expect finding(notebook, :lanceolate) is not :agrees_so_far
       and between_for(notebook, :lanceolate) is none
 
     var rounds = 0
     while finding(notebook, :lanceolate) != :agrees_so_far {
       expect rounds < 80
-      play(edit notebook, edit rng, 1, term => term)
+      _ = Learner.expert.play_next(edit notebook, edit rng)
       rounds += 1
     }
 
@@ -170,70 +130,14 @@ test "someone who goes on swapping two words loses no plain misuse, but by five 
   var notebook = Notebook {}, rng = random.new(seed)
   other = rng.choice(terms_for(one.feature).filter(it => it != one)) else panic("no other term")
   for _ in 0..60 {
-    var round = next_round(notebook, edit rng)
-    match edit round {
-      // She draws anywhere on the ground that she believes in, right up to its borders.
-      :shaping(it) => for term in it.description.terms() {
-        for dial in term.feature.dials() {
-          range = stated(swapping(one, other, term), dial)
-          it.reshape(it.sprig.turned(dial, rng.between(range.low, range.high)))
-        }
-      }
-      :naming(it) => for feature in Feature.all {
-        it.choose(swapping(one, other, term_of(it.sprig(), feature)))
-      }
-      :keying(it) => {
-        sprig = it.specimen.sprig
-        key_out(edit it, feature => swapping(one, other, term_of(sprig, feature)))
-      }
-    }
-
     before = [one, other].map(term => notebook.usages_of(term))
-    round.write_up(edit notebook)
-    notebook.rounds_done += 1
+    _ = Learner.careless_swapper(one, other).play_next(edit notebook, edit rng)
     for uses in before {
       for at, usage in uses {
         expect notebook.usages.has(usage) or not usage.is_plain_misuse() or uses.size - at == 5
       }
     }
   }
-}
-
-fn swapping(one: Term, other: Term, term: Term) -> Term {
-  if term == one { other } else if term == other { one } else { term }
-}
-
-// Answers a round as someone whose `term` takes in everything from the glossary's example out to
-// `limit`. She shapes it anywhere in that stretch, and has every other word right.
-fn answer_stretching(edit round: Round, term: Term, limit: Sprig, edit rng: Rng) {
-  dials = term.feature.dials()
-  match edit round {
-    :shaping(it) => for described in it.description.terms() {
-      it.reshape(it.sprig.grafted(described.feature, example(described)))
-      if described == term {
-        for dial in dials {
-          hers = stretch(term, limit, dial)
-          it.reshape(it.sprig.turned(dial, rng.between(hers.low, hers.high)))
-        }
-      }
-    }
-    :naming(it) => {
-      for feature in Feature.all { it.choose(term_of(it.sprig(), feature)) }
-
-      if dials.all(dial => stretch(term, limit, dial).has(it.sprig().at(dial))) { it.choose(term) }
-    }
-    :keying(it) => {
-      sprig = it.specimen.sprig
-      is_hers = dials.all(dial => stretch(term, limit, dial).has(sprig.at(dial)))
-      key_out(edit it, feature => {
-        if is_hers and feature == term.feature { term } else { term_of(sprig, feature) }
-      })
-    }
-  }
-}
-
-fn stretch(term: Term, limit: Sprig, dial: Dial) -> Span {
-  span(min(stated(term, dial).low, limit.at(dial)), max(stated(term, dial).high, limit.at(dial)))
 }
 
 fn rightly_names_outside(round: Round, term: Term) -> Bool {
@@ -249,12 +153,8 @@ test "a plain misuse goes only by a right answer outside the word, or by five ne
 ) {
   var notebook = Notebook {}, rng = random.new(seed)
   for _ in 0..60 {
-    var round = next_round(notebook, edit rng)
-    answer_stretching(edit round, term, limit, edit rng)
     before = notebook.usages_of(term)
-    round.write_up(edit notebook)
-    notebook.rounds_done += 1
-
+    round = Learner.stretcher(term, limit).play_next(edit notebook, edit rng)
     has_used_it = match round {
       :shaping(it) => it.description.says(term)
       :naming(it) => it.answer.says(term)
@@ -275,15 +175,12 @@ test "someone who calls a leaf orbicular from 62% wide is nearly always told so 
   for seed in 0..100 {
     var notebook = Notebook {}, rng = random.new(seed)
     while notebook.rounds_done < 100 and finding(notebook, :orbicular) != :stretched(:elliptic) {
-      var round = next_round(notebook, edit rng)
-      answer_stretching(edit round, :orbicular, Sprig { width: 62 }, edit rng)
-      round.write_up(edit notebook)
-      notebook.rounds_done += 1
+      _ = Learner.stretcher(:orbicular, Sprig { width: 62 }).play_next(edit notebook, edit rng)
     }
 
     if finding(notebook, :orbicular) != :stretched(:elliptic) { untold += 1 }
   }
 
-  // This is 3 or 4 on average, and was over 20 before there were hard sprigs.
+  // This is 3 or 4 on average, and is over 20 if no sprig is drawn hard.
   expect untold <= 8
 }
