@@ -2,6 +2,7 @@
 import icons { Icon }
 
 import ../rules/borders { example }
+import ../rules/description { Description }
 import ../rules/glossary { Term, stated, term_of }
 import ../rules/meaning { finding }
 import ../rules/span { Span }
@@ -10,11 +11,48 @@ import ../session
 import ../wording
 import ./pictures { FeaturePicture }
 
-pub type Tone = right | wrong | plain
+// Who made the sprig: she did, in a shaping round, or the page did.
+pub table Maker | gauge_label: Str {
+  her           | "yours"
+  page          | "this one"
+}
+
+// After Check, each word that's marked has a card.
+pub view Marks(marked: Description, sprig: Sprig, maker: Maker) {
+  <ul class="lessons">
+    for mark in marked.marks(sprig) {
+      feature = mark.term.feature
+      <Lesson term={mark.term} tone={if mark.is_right { :right } else { :wrong }}>
+        if not mark.is_right {
+          match maker {
+            :her => <p class="remark">
+              "What you drew is " <i>{term_of(sprig, feature).name}</i> "."
+            </p>
+            :page => <RightName sprig={sprig} feature={feature}/>
+          }
+        }
+        <Comparison term={mark.term} sprig={sprig} maker={maker}/>
+      </Lesson>
+    }
+  </ul>
+}
+
+// After "I don't know", each of the right words has a card.
+pub view Answer(terms: [Term], sprig: Sprig) {
+  <ul class="lessons">
+    for term in terms {
+      <Lesson term={term} tone={:plain}>
+        <Comparison term={term} sprig={sprig} maker={:page}/>
+      </Lesson>
+    }
+  </ul>
+}
+
+type Tone = right | wrong | plain
 
 // A term and its meaning, with whatever else there is to say about it. If a mistake is part of a
 // pattern, the card says so.
-pub view Lesson(term: Term, tone: Tone, children: view()) {
+view Lesson(term: Term, tone: Tone, children: view()) {
   live found = finding(session.notebook, term)
 
   <li class="lesson {tone.name}">
@@ -42,11 +80,11 @@ pub view RightName(sprig: Sprig, feature: Feature) {
 }
 
 // Where a sprig stands against a term's ranges, beside the glossary's picture of that term.
-pub view Comparison(term: Term, sprig: Sprig, whose: Str) {
+view Comparison(term: Term, sprig: Sprig, maker: Maker) {
   <div class="comparison">
     <div class="gauges">
       for dial in term.dials() {
-        <Gauge dial={dial} band={stated(term, dial)} value={sprig.at(dial)} whose={whose}/>
+        <Gauge dial={dial} band={stated(term, dial)} value={sprig.at(dial)} maker={maker}/>
       }
     </div>
     if not term.covers(sprig) {
@@ -58,14 +96,14 @@ pub view Comparison(term: Term, sprig: Sprig, whose: Str) {
   </div>
 }
 
-view Gauge(dial: Dial, band: Span, value: Int, whose: Str) {
+view Gauge(dial: Dial, band: Span, value: Int, maker: Maker) {
   // Each setting has a cell of its own, so a band of one setting can still be seen.
   cell = 100.0 / F64(dial.range.high - dial.range.low + 1)
 
   <div class="gauge" class.outside={not band.has(value)}>
     <p>
       <span>{wording.range(dial, band)}</span>
-      <b>"{whose}: {value}{wording.unit(dial)}"</b>
+      <b>"{maker.gauge_label}: {value}{wording.unit(dial)}"</b>
     </p>
     <div class="track">
       <div

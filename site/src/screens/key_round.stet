@@ -2,8 +2,10 @@
 import icons { Icon }
 
 import ../parts/actions { Actions }
-import ../parts/lesson { Comparison, Lesson, RightName }
+import ../parts/lesson { Marks, RightName }
+import ../parts/round_text { Heading, PlantName, Verdict }
 import ../parts/sheet { Sheet }
+import ../rules/description { Description }
 import ../rules/key { Lead, Place, leads_of, way_to }
 import ../rules/keying { Keying }
 import ../rules/plants { Plant }
@@ -13,9 +15,7 @@ import ../wording
 
 pub view KeyRound(round: Keying) {
   <div class="bench">
-    <header>
-      <p class="eyebrow">"Round {session.round_number} · Key it out"</p>
-      <h2 id="question" tabindex="-1">"Which plant is this sprig from?"</h2>
+    <Heading kind="Key it out" question="Which plant is this sprig from?">
       <p class="muted">
         if session.stage == :open {
           "At each couplet, take the lead that fits."
@@ -23,7 +23,7 @@ pub view KeyRound(round: Keying) {
           <span>"Drawn after " <PlantName plant={round.plant}/></span>
         }
       </p>
-    </header>
+    </Heading>
     <Sheet sprig={round.specimen.sprig}/>
     <div class="panel">
       match session.stage {
@@ -31,16 +31,15 @@ pub view KeyRound(round: Keying) {
           <Choice place={round.place()}/>
           <Trail taken={round.taken}/>
         }
-        :checked => <Marks round={round}/>
-        :shown => <Answer plant={round.plant}/>
+        :checked => <Outcome round={round}/>
+        :shown => {
+          <Verdict>"This is {round.plant.common_name}."</Verdict>
+          <RightWay plant={round.plant}/>
+        }
       }
       <Actions is_ready={round.is_ready()}/>
     </div>
   </div>
-}
-
-view PlantName(plant: Plant) {
-  "{plant.common_name}, " <i>{plant.latin_name}</i>
 }
 
 // This isn't told which plant was drawn, so it can't give that away.
@@ -87,14 +86,14 @@ view Way(leads: [Lead], wrong: Lead? = none) {
   </ol>
 }
 
-view Marks(round: Keying) {
-  <p id="verdict" class="verdict" role="status">
+view Outcome(round: Keying) {
+  <Verdict>
     if round.is_right() {
       "That's right: this is {round.plant.common_name}."
     } else {
       "That's not the plant: this is {round.plant.common_name}."
     }
-  </p>
+  </Verdict>
   if round.first_wrong_lead() is some(wrong) { <Mistake round={round} wrong={wrong}/> }
   <RightWay plant={round.plant}/>
   if not round.is_right() and round.place() is :plant(reached) {
@@ -113,21 +112,11 @@ view Mistake(round: Keying, wrong: Lead) {
     <h3>"Your way"</h3>
     <Way leads={round.taken} wrong={wrong}/>
     if round.misused_word() is some(word) {
-      <ul class="lessons">
-        <Lesson term={word} tone={:wrong}>
-          <RightName sprig={@sprig} feature={word.feature}/>
-          <Comparison term={word} sprig={@sprig} whose="this one"/>
-        </Lesson>
-      </ul>
+      <Marks marked={Description.of([word])} sprig={@sprig} maker={:page}/>
     } else {
       <RightName sprig={@sprig} feature={wrong.feature()}/>
     }
   </section>
-}
-
-view Answer(plant: Plant) {
-  <p id="verdict" class="verdict" role="status">"This is {plant.common_name}."</p>
-  <RightWay plant={plant}/>
 }
 
 view RightWay(plant: Plant) {

@@ -1,27 +1,39 @@
 // The bench for a naming round.
 import ../parts/actions { Actions }
 import ../parts/between_pictures { BetweenPictures }
-import ../parts/lesson { Comparison, Lesson, RightName }
+import ../parts/lesson { Answer, Marks }
+import ../parts/round_text { Heading, PlantName, Verdict }
 import ../parts/sheet { Sheet }
-import ../rules/description { Description }
 import ../rules/glossary { Term, term_of, terms_for }
 import ../rules/naming { Naming, Subject }
-import ../rules/sprig { Feature, Sprig }
+import ../rules/sprig { Feature }
 import ../session
 
 pub view NamingRound(round: Naming) {
   live sprig = round.sprig()
 
   <div class="bench">
-    <Heading subject={round.subject} hard_words={round.hard_words}/>
+    <NamingHeading subject={round.subject} hard_words={round.hard_words}/>
     <Sheet sprig={@sprig}/>
     <div class="panel">
       match session.stage {
         :open => for feature in round.features {
           <Choices feature={feature} chosen={round.answer.term_for(feature)}/>
         }
-        :checked => <Marks answer={round.answer} sprig={@sprig}/>
-        :shown => <Answer features={round.features} sprig={@sprig}/>
+        :checked => {
+          <Verdict>
+            if round.answer.accepts(@sprig) {
+              "That's what the glossary calls it."
+            } else {
+              "The glossary disagrees."
+            }
+          </Verdict>
+          <Marks marked={round.answer} sprig={@sprig} maker={:page}/>
+        }
+        :shown => {
+          <Verdict>"Here's what the glossary calls it."</Verdict>
+          <Answer terms={round.features.map(it => term_of(@sprig, it))} sprig={@sprig}/>
+        }
       }
       if session.stage != :open and round.subject is :between(between) {
         <BetweenPictures between={between}/>
@@ -32,18 +44,14 @@ pub view NamingRound(round: Naming) {
 }
 
 // The plant, a hard word or the term that's in doubt would be a clue, so it's only named afterward.
-view Heading(subject: Subject, hard_words: [Term]) {
+view NamingHeading(subject: Subject, hard_words: [Term]) {
   live kind = if subject is :between(_) { "Between two meanings" } else { "Name what's drawn" }
 
-  <header>
-    <p class="eyebrow">"Round {session.round_number} · {@kind}"</p>
-    <h2 id="question" tabindex="-1">"How would a key describe this sprig?"</h2>
+  <Heading kind={@kind} question="How would a key describe this sprig?">
     <p class="muted">
       match (subject, session.stage) {
         (:plant(_, _), :open) => "Choose a word for each feature that's listed."
-        (:plant(plant, _), _) => <span>
-          "Drawn after {plant.common_name}, " <i>{plant.latin_name}</i>
-        </span>
+        (:plant(plant, _), _) => <span>"Drawn after " <PlantName plant={plant}/></span>
         (:between(_), :open) => "It lies between your idea of a word and the glossary's."
         (:between(between), _) => <span>
           "It lies between your " <i>{between.wrong_use.term.name}</i> " and the glossary's."
@@ -56,7 +64,7 @@ view Heading(subject: Subject, hard_words: [Term]) {
         ". This sprig is nearer to a border between words than a typical one."
       </p>
     }
-  </header>
+  </Heading>
 }
 
 // The terms are in alphabetical order, since the glossary's own order would be a clue.
@@ -75,34 +83,4 @@ view Choices(feature: Feature, chosen: Term?) {
       </label>
     }
   </fieldset>
-}
-
-view Marks(answer: Description, sprig: Sprig) {
-  <p id="verdict" class="verdict" role="status">
-    if answer.accepts(sprig) {
-      "That's what the glossary calls it."
-    } else {
-      "The glossary disagrees."
-    }
-  </p>
-  <ul class="lessons">
-    for mark in answer.marks(sprig) {
-      <Lesson term={mark.term} tone={if mark.is_right { :right } else { :wrong }}>
-        if not mark.is_right { <RightName sprig={sprig} feature={mark.term.feature}/> }
-        <Comparison term={mark.term} sprig={sprig} whose="this one"/>
-      </Lesson>
-    }
-  </ul>
-}
-
-view Answer(features: [Feature], sprig: Sprig) {
-  <p id="verdict" class="verdict" role="status">"Here's what the glossary calls it."</p>
-  <ul class="lessons">
-    for feature in features {
-      term = term_of(sprig, feature)
-      <Lesson term={term} tone={:plain}>
-        <Comparison term={term} sprig={sprig} whose="this one"/>
-      </Lesson>
-    }
-  </ul>
 }

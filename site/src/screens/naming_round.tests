@@ -5,6 +5,7 @@ import ../drawing/leaf
 import ../helpers { open_with, plant_shown, right_uses, saved_notebook, skip_round, sprig_shown }
 import ../rules/notebook { Notebook, Usage }
 import ../rules/plants { Plant }
+import ../rules/sprig { Sprig }
 
 with test_tabs
 
