@@ -67,39 +67,44 @@ h1, h2, h3 { font-family: var(--font-heading); font-weight: 500; letter-spacing:
 .bench > .sheet { grid-area: sheet; position: sticky; top: 0.5rem; z-index: 1 }
 .bench > .panel { grid-area: panel; display: grid; gap: 1.25rem }
 
-#question { outline: none; scroll-margin-top: 10rem }
 .hint { color: var(--muted-foreground); font-size: 0.875rem }
-.verdict { padding-top: 1rem; border-top: 1px solid var(--rule); font-weight: 600 }
-.lessons { display: grid; gap: 0.6rem; margin: 0; padding: 0; list-style: none }
-.remark { font-size: 0.95rem }
-.remark i { font: italic 1.1rem var(--font-heading) }
 
-/* The buttons stay in reach when the panel is taller than the window. */
-.actions { position: sticky; bottom: 0; margin-block: -0.6rem; padding-block: 0.6rem; background: var(--desk) }
-.actions button { min-height: 2.75rem; padding-inline: 1.5rem }
-
-/* A couplet has room for two leads and the line under them, which wraps on a small phone. */
-#couplet { --couplet-height: 10.25rem }
-@media (max-width: 23rem) {
-  #couplet { --couplet-height: 11.5rem }
+/* The round's buttons stay in reach when the panel is taller than the window. A control that's
+   tabbed to is scrolled clear of them, with 0.3rem to spare for its focus ring. */
+.bench {
+  --actions-button: 2.75rem;
+  --actions-padding: 0.6rem;
+  --clear-of-actions: calc(var(--actions-button) + 2 * var(--actions-padding) + 0.3rem);
 }
 
-/* A control that's tabbed to is scrolled clear of the buttons, and on a narrow screen of the sheet. */
-.panel input, #couplet, #couplet button, .trail button { scroll-margin-bottom: 4.25rem }
+.actions {
+  position: sticky;
+  bottom: 0;
+  margin-block: calc(-1 * var(--actions-padding));
+  padding-block: var(--actions-padding);
+  background: var(--desk);
+}
 
-/* On a narrow screen the sheet stays in view while the controls scroll under it. */
+.actions button { min-height: var(--actions-button); padding-inline: 1.5rem }
+.panel input { scroll-margin-bottom: var(--clear-of-actions) }
+
+/* On a narrow screen the sheet stays in view while the controls scroll under it, so a control is
+   scrolled clear of that too. */
 @media (max-width: 54rem) {
   .masthead { margin-bottom: 0.75rem }
   .masthead h1 { font-size: 1.3rem }
   .bench { display: flex; flex-direction: column; align-items: stretch; gap: 1rem }
   .bench > header h2 { font-size: 1.4rem }
-  .bench > .sheet { top: 0; width: min(100%, 62dvh); margin-inline: auto }
-  .panel input, #couplet button, .trail button { scroll-margin-top: calc(49dvh + 1.25rem) }
+  .bench > .sheet { top: 0; width: min(100%, var(--sheet-most-width)); margin-inline: auto }
+  .panel input { scroll-margin-top: var(--clear-of-sheet) }
 
-  /* Taking a lead brings "Back" and the leads taken into view too, as far as there's room. */
-  #couplet {
-    --under-sheet: calc(min(49dvh, 75vw) + 1.25rem);
-    scroll-margin-block: var(--under-sheet) clamp(4.25rem, 100dvh - var(--under-sheet) - var(--couplet-height) - 0.25rem, 16rem);
+  /* The sheet's pictures and padding make it about 0.8 times as tall as it's wide. So at 62dvh
+     wide it's about 49dvh tall, which leaves half of the window for the controls. */
+  .bench {
+    --sheet-most-width: 62dvh;
+    --sheet-most-height: 49dvh;
+    --room-under-sheet: 1.25rem;
+    --clear-of-sheet: calc(var(--sheet-most-height) + var(--room-under-sheet));
   }
 }
 

@@ -1,3 +1,5 @@
+.lessons { display: grid; gap: 0.6rem; margin: 0; padding: 0; list-style: none }
+
 .lesson {
   display: grid;
   gap: 0.5rem;
@@ -14,6 +16,9 @@ h3 small { color: var(--muted-foreground); font: 0.85rem/1.35 var(--font-sans) }
 .tick { align-self: center; display: flex }
 .right .tick { color: var(--success) }
 .wrong .tick { color: var(--wrong) }
+
+.remark { font-size: 0.95rem }
+.remark i { font: italic 1.1rem var(--font-heading) }
 
 .comparison { display: flex; align-items: center; gap: 1.25rem }
 .gauges { flex: 1; display: grid; gap: 0.7rem }

@@ -1,8 +1,21 @@
 h3 { font-size: 1.15rem }
 section { display: grid; align-content: start; gap: 0.4rem }
 
-/* This keeps its height when she reaches a plant, so that nothing else moves under the pointer. */
-#couplet { display: grid; align-content: start; gap: 0.5rem; min-height: var(--couplet-height); outline: none }
+/* A couplet has room for two leads and the line under them. It keeps that height when she reaches a
+   plant, so that nothing else moves under the pointer. */
+#couplet {
+  --couplet-height: 10.25rem;
+  display: grid;
+  align-content: start;
+  gap: 0.5rem;
+  min-height: var(--couplet-height);
+  outline: none;
+}
+
+/* On a small phone, that line wraps. */
+@media (max-width: 23rem) {
+  #couplet { --couplet-height: 11.5rem }
+}
 
 .lead {
   justify-content: start;
@@ -30,6 +43,22 @@ section { display: grid; align-content: start; gap: 0.4rem }
 .way .wrong, .way .wrong b { color: var(--wrong) }
 .way .wrong { font-weight: 600 }
 .cross { display: flex; margin-left: 0.4rem }
+
+/* Whatever takes the focus is scrolled clear of the round's buttons, and on a narrow screen of the
+   sheet. style.css says how much room those take. */
+#couplet, #couplet button, .trail button { scroll-margin-bottom: var(--clear-of-actions) }
+
+@media (max-width: 54rem) {
+  #couplet button, .trail button { scroll-margin-top: var(--clear-of-sheet) }
+
+  /* Taking a lead brings "Back" and the leads taken into view too, with whatever room is left, up
+     to 16rem. An upright phone has more left, as its width holds the sheet to about 75vw tall. */
+  #couplet {
+    --above: calc(min(var(--sheet-most-height), 75vw) + var(--room-under-sheet));
+    --left-below: calc(100dvh - var(--above) - var(--couplet-height) - 0.25rem);
+    scroll-margin-block: var(--above) clamp(var(--clear-of-actions), var(--left-below), 16rem);
+  }
+}
 
 /* In a very short window, a button has to fit between the sheet and the round's own buttons. */
 @media (max-height: 20rem) {
