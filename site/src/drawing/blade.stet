@@ -7,9 +7,10 @@ pub fn widest_point(sprig: Sprig) -> Point {
   point(F64(sprig.width) / 200.0, F64(sprig.widest) / 100.0)
 }
 
-// How far an elliptic leaf's widths, a quarter of the way from each end, may differ. It's a share
-// of the full width. With much more, the leaf looks widest toward one end, wherever it really is.
-const most_lean = 0.08
+// The most that an elliptic leaf is meant to lean, as a share of its full width. The README's limit
+// is 12 points, and this aims for 8, because a base can be changed only so far. A broad leaf with a
+// sharp tip still leans by about one and a half points more than the aim.
+const aimed_lean = 0.08
 
 // From the base up to the widest point. An elliptic leaf's base is filled out or tapered, as far as
 // it takes to balance the other end.
@@ -18,15 +19,10 @@ pub fn lower_half(sprig: Sprig) -> List<Point> {
   if ovalness(sprig) == 0.0 { return usual }
 
   (lower, upper) = (half_width_at(usual, 0.25), half_width_at(upper_half(sprig), 0.75))
-  wanted = lower.clamp(upper - most_lean * widest.x, upper + most_lean * widest.x)
+  wanted = lower.clamp(upper - aimed_lean * widest.x, upper + aimed_lean * widest.x)
   if wanted == lower { return usual }
 
-  utmost = if wanted > lower {
-    base(sprig, point(widest.x * 0.65, widest.y * 0.02), point(widest.x, widest.y * 0.5))
-  } else {
-    base(sprig, point(widest.x * 0.3, widest.y * 0.26), point(widest.x, widest.y * 0.84))
-  }
-
+  utmost = if wanted > lower { fullest_base(sprig) } else { most_tapered_base(sprig) }
   share = ((wanted - lower) / (half_width_at(utmost, 0.25) - lower)).clamp(0.0, 1.0)
   List.filled_by(usual.size, at => usual[at].toward(utmost[at], share * ovalness(sprig)))
 }
@@ -44,6 +40,23 @@ fn usual_base(sprig: Sprig) -> List<Point> {
   )
 }
 
+// A bowl, which leaves the stalk almost level and soon reaches its full width.
+fn fullest_base(sprig: Sprig) -> List<Point> {
+  widest = widest_point(sprig)
+  heel = point(widest.x * 0.65, widest.y * 0.02)
+  hip = point(widest.x, widest.y * 0.5)
+  base(sprig, heel, hip)
+}
+
+// A wedge, which runs almost straight from the stalk to just below the widest point.
+fn most_tapered_base(sprig: Sprig) -> List<Point> {
+  widest = widest_point(sprig)
+  heel = point(widest.x * 0.3, widest.y * 0.26)
+  hip = point(widest.x, widest.y * 0.84)
+  base(sprig, heel, hip)
+}
+
+// A base leaves the stalk toward its heel, and comes up to the widest point from its hip.
 fn base(sprig: Sprig, heel: Point, hip: Point) -> List<Point> {
   spline([point(0.0, 0.0), heel, hip, widest_point(sprig)])
 }

@@ -36,6 +36,20 @@ pub fn Shaping.new(plant: Plant, features: [Feature], variation: u8) -> Shaping 
   Shaping { plant, description, sprig }
 }
 
+// A round about one feature, which starts as the glossary's example of a term that's wrong for it.
+pub fn Shaping.starting_as(wrong: Term, plant: Plant) -> Shaping {
+  require not plant.shows(wrong)
+
+  claim every term: Term {
+    result.description.says(term) == (plant.shows(term) and term.feature == wrong.feature)
+  }
+
+  claim every feature: Feature { not result.has_shaped(feature) }
+
+  sprig = Sprig {}.grafted(wrong.feature, example(wrong))
+  Shaping { plant, description: plant.description([wrong.feature]), sprig }
+}
+
 // Another term for the same feature.
 fn rival(term: Term, variation: u8) -> Term {
   claim result != term and result.feature == term.feature

@@ -60,8 +60,8 @@ pub fn next_round(notebook: Notebook, edit rng: Rng) -> Round {
     any term: Term { round.description.says(term) }
   }
 
-  // Everyone begins with the same word, on a plain oval leaf.
-  if notebook.rounds_done == 0 { return :shaping(Shaping(:jarrah, [:shape], 2)) }
+  // Everyone begins with the same word, Jarrah's lanceolate, on a plain oval leaf.
+  if notebook.rounds_done == 0 { return :shaping(Shaping.starting_as(:elliptic, :jarrah)) }
 
   turn = notebook.rounds_done % 3
   if turn == 2 {
