@@ -1,13 +1,14 @@
 // The buttons under a round.
 import ../session
+import ./double_click
 
 // "Check" and "Next" take each other's place, so the second click of a double click is ignored.
-// Otherwise it would skip the answer.
+// Otherwise it would skip the answer. double_click.stet also has the sliders' and the ring's guard.
 pub view Actions(is_ready: Bool) {
   <div class="row actions">
     if session.stage == :open {
       <button class="primary" disabled={not is_ready} on.click={session.check()}>"Check"</button>
-      <button class="ghost" on.click={if event.click_count < 2 { session.show_answer() }}>
+      <button class="ghost" on.click={if double_click.is_single(event) { session.show_answer() }}>
         "I don't know"
       </button>
     } else {
@@ -15,7 +16,7 @@ pub view Actions(is_ready: Bool) {
         class="primary"
         autofocus
         aria-describedby="verdict"
-        on.click={if event.click_count < 2 { session.next_round() }}
+        on.click={if double_click.is_single(event) { session.next_round() }}
       >
         "Next sprig"
       </button>

@@ -2,6 +2,7 @@
 import ../rules/sprig { Dial, Sprig }
 import ../wording
 import ./double_click { FirstClick }
+import ./finger { Finger }
 
 pub view Controls(sprig: Sprig, on.change: Sprig) {
   <div class="controls">
@@ -29,29 +30,16 @@ pub view Controls(sprig: Sprig, on.change: Sprig) {
   </div>
 }
 
-// The browser moves a slider as soon as a finger lands on it, though that finger may go on to
-// scroll the page. So the setting is held back until the finger lifts or goes sideways. A finger
-// that's scrolling sends no more pointer events, and its touch ends with the setting unused.
+// Two things could move a slider when she doesn't mean to, and each has its own guard. `finger`
+// keeps out a swipe that scrolls, and `first_click` the rest of a double click on a button.
 view Slider(dial: Dial, setting: Int, on.turn: Int, ...input) {
-  var is_holding_back = false
-  var held: Int? = none
-  var landing = PointerEvent {}
+  var finger = Finger()
   var first_click = FirstClick()
 
-  fn hear(wanted: Int) {
-    if @is_holding_back { @held = wanted } else { on.turn(wanted) }
-  }
-
-  // The second tap of a double tap on a button is never let through.
-  fn let_through() {
-    if not @is_holding_back or @first_click.is_repeated_by(@landing) { return }
-    if @held is some(wanted) { on.turn(wanted) }
-    stop_holding_back()
-  }
-
-  fn stop_holding_back() {
-    @is_holding_back = false
-    @held = none
+  // A finger that isn't scrolling sets the slider, unless it's the second tap of a double tap.
+  fn let_finger_through() {
+    if @first_click.is_repeated_by(@finger.landing) { return }
+    if @finger.stop_holding_back() is some(wanted) { on.turn(wanted) }
   }
 
   <input
@@ -61,25 +49,13 @@ view Slider(dial: Dial, setting: Int, on.turn: Int, ...input) {
     max={dial.range.high}
     aria-valuetext={wording.reading(dial, setting)}
     value={setting}
-    on.input={hear(value)}
+    on.input={if @finger.offer(value) is some(wanted) { on.turn(wanted) }}
     on.mousedown={if @first_click.is_repeated_by(event) { event.prevent_default() }}
-    on.pointerdown={@landing = event}
-    on.touchstart={@is_holding_back = true}
-    on.pointermove={if went_sideways(@landing, event) { let_through() }}
-    on.pointerup={if not has_scrolled(@landing, event) { let_through() }}
-    on.touchend={stop_holding_back()}
-    on.touchcancel={stop_holding_back()}
+    on.pointerdown={@finger.land(event)}
+    on.touchstart={@finger.start_holding_back()}
+    on.pointermove={if @finger.is_drag(event) { let_finger_through() }}
+    on.pointerup={if @finger.is_tap(event) { let_finger_through() }}
+    on.touchend={_ = @finger.stop_holding_back()}
+    on.touchcancel={_ = @finger.stop_holding_back()}
   />
-}
-
-// By the time that a finger has gone this many pixels, the browser has chosen whether to scroll.
-const wobble = 15.0
-
-fn went_sideways(from: PointerEvent, to: PointerEvent) -> Bool {
-  (to.client_x - from.client_x).abs() > max(wobble, (to.client_y - from.client_y).abs())
-}
-
-// Whether the slider has moved in the window, as it does under a finger that stops a gliding page.
-fn has_scrolled(from: PointerEvent, to: PointerEvent) -> Bool {
-  ((to.client_y - to.y) - (from.client_y - from.y)).abs() >= 1.0
 }

@@ -1,6 +1,11 @@
-// A button that starts a round can leave a slider or the ring under the pointer. Stet drops the
-// rest of a double click that lands on a button or a word, but these two move before there's any
-// click.
+// A button that starts or ends a round leaves something else under the pointer, where the rest of a
+// double click would land. Stet drops a quick second click on a button or a word, and this file has
+// two more guards.
+// - The round's buttons, in `Actions`, act on a click. They ask `is_single`.
+// - A slider and the ring move on a press, before there's any click. Each keeps a `FirstClick`.
+
+// Whether a click is on its own, or the first of several, by the browser's count.
+pub fn is_single(click: PointerEvent) -> Bool { click.click_count < 2 }
 
 // A second press is within this many milliseconds and pixels of the first.
 const soon = 500.0
