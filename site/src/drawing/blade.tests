@@ -1,14 +1,12 @@
 // She names a shape partly by which end of the leaf is fuller, so these tests measure that.
-import random
 import test_tabs { css }
 
-import ../helpers { awkward_sprigs, open_with, sprig_shown }
-import ../rules/between { Between }
-import ../rules/borders { example, is_clear }
+import ../helpers { open_with, sprig_shown }
+import ../rules/borders { example }
 import ../rules/glossary { Term, term_of, terms_for }
 import ../rules/notebook { Usage }
 import ../rules/plants { Plant }
-import ../rules/specimen { Specimen }
+import ../rules/samples { awkward_sprigs, plant_sprigs, sprigs_between, sprigs_between_along }
 import ./leaf
 
 // How much of its full width a leaf has three quarters of the way up, less how much it has a
@@ -34,7 +32,7 @@ test "the narrow elliptic leaf between her linear and the glossary's doesn't lea
   expect -12.0 <= lean(sprig) <= 12.0
 }
 
-test "nor does a hard Coastal rice flower, though the glossary's oblanceolate leaf does" {
+test "a hard Coastal rice flower doesn't lean, though the glossary's oblanceolate leaf does" {
   expect lean(example(:oblanceolate)).is_near(49.0, 0.5)
   expect -12.0 <= lean(Sprig { width: 24, widest: 54, tip: 151 }) <= 12.0
 }
@@ -49,40 +47,31 @@ fn leans_like_its_word(sprig: Sprig) -> Bool {
   }
 }
 
+fn leaning_wrongly(sprigs: [Sprig]) -> List<Sprig> {
+  sprigs.filter(it => not leans_like_its_word(it))
+}
+
 test "every plant's leaf leans like its word" (seed: u32) {
-  var rng = random.new(seed)
-  for plant in Plant.all {
-    expect leans_like_its_word(Specimen.pick(plant, edit rng).sprig)
-    expect leans_like_its_word(Specimen.typical(plant).sprig)
-  }
+  expect leaning_wrongly(plant_sprigs(seed)) == []
 }
 
-test "so does the most awkward leaf of each, hard or not" {
+test "each plant's most awkward leaves lean like their word, hard or not" {
   set_time_limit(120s)
-  plant = Plant.all[each(0..Plant.all.size)]
-  expect awkward_sprigs(plant).filter(sprig => not leans_like_its_word(sprig)) == []
+  expect leaning_wrongly(awkward_sprigs(Plant.all[each(0..Plant.all.size)])) == []
 }
 
-test "so does the leaf between two meanings of any word" (sprig: Sprig) {
-  for term in Term.all.filter(it => not it.covers(sprig)) {
-    expect leans_like_its_word(Between(Usage { term, sprig }).specimen.sprig)
-  }
+test "the leaf between two meanings of any word leans like its shape's word" (hers: Sprig) {
+  expect leaning_wrongly(sprigs_between(Term.all.filter(it => not it.covers(hers)), hers)) == []
 }
 
-test "so does every shape that such a round could ask about" {
+test "every shape that a round between could show leans like its word" {
   set_time_limit(120s)
-  widest = each(20..=80)
-  shapes = List.filled_by(97, step => Sprig { width: 4 + step, widest })
-  sprigs = shapes
-    .filter(it => is_clear(it, :shape))
-    .map(it => example(term_of(it, :shape)).grafted(:shape, it))
-  expect sprigs.filter(sprig => not leans_like_its_word(sprig)) == []
+  expect leaning_wrongly(sprigs_between_along(:width, Sprig { widest: each(20..=80) })) == []
 }
 
-test "and so does the elliptic leaf of every such round about a tip" {
+test "the elliptic leaf of every round between about a tip leans like its word" {
   set_time_limit(120s)
   term = terms_for(:tip)[each(0..5)]
-  uses = List.filled_by(291, step => Usage { term, sprig: Sprig { tip: 10 + step } })
-  sprigs = uses.filter(it => not it.fits()).map(it => Between(it).specimen.sprig)
-  expect sprigs.filter(sprig => not leans_like_its_word(sprig)) == []
+  misnamed = List.filled_by(291, step => Sprig { tip: 10 + step }).filter(it => not term.covers(it))
+  expect leaning_wrongly(misnamed.flat_map(hers => sprigs_between([term], hers))) == []
 }

@@ -1,12 +1,8 @@
 // She names an edge by how it looks in the close-up, so these tests measure it there.
-import random
-
-import ../helpers { awkward_sprigs }
-import ../rules/between { Between }
-import ../rules/borders { clear_range, is_clear }
+import ../rules/borders { clear_range }
 import ../rules/glossary { Term, term_of, terms_for }
-import ../rules/notebook { Usage }
 import ../rules/plants { Plant }
+import ../rules/samples { awkward_sprigs, plant_sprigs, sprigs_between, sprigs_between_along }
 import ../rules/shaping { Shaping }
 import ../rules/specimen { Specimen }
 import ../rules/sprig { Sprig }
@@ -21,31 +17,26 @@ fn close_up_of(sprig: Sprig) -> CloseUp {
 
 fn looks_like_its_word(sprig: Sprig) -> Bool { close_up_of(sprig).word() == term_of(sprig, :edge) }
 
+fn looking_wrong(sprigs: [Sprig]) -> List<Sprig> {
+  sprigs.filter(it => not looks_like_its_word(it))
+}
+
 test "every plant's edge looks like its word" (seed: u32) {
-  var rng = random.new(seed)
-  for plant in Plant.all {
-    expect looks_like_its_word(Specimen.pick(plant, edit rng).sprig)
-    expect looks_like_its_word(Specimen.typical(plant).sprig)
-  }
+  expect looking_wrong(plant_sprigs(seed)) == []
 }
 
-test "so does the most awkward specimen of each, hard or not" {
+test "each plant's most awkward edges look like their word, hard or not" {
   set_time_limit(120s)
-  plant = Plant.all[each(0..Plant.all.size)]
-  expect awkward_sprigs(plant).filter(sprig => not looks_like_its_word(sprig)) == []
+  expect looking_wrong(awkward_sprigs(Plant.all[each(0..Plant.all.size)])) == []
 }
 
-test "the sprig between two meanings of an edge looks like its word" (sprig: Sprig) {
-  for term in terms_for(:edge) {
-    expect looks_like_its_word(Between(Usage { term, sprig }).specimen.sprig)
-  }
+test "the sprig between two meanings of an edge looks like its word" (hers: Sprig) {
+  expect looking_wrong(sprigs_between(terms_for(:edge), hers)) == []
 }
 
-test "on the plain leaf of such a round, every edge that's clear of the borders looks like its word" {
+test "every edge that a round between could show looks like its word" {
   set_time_limit(120s)
-  depth = each(0..=60)
-  sprigs = List.filled_by(101, teeth => Sprig { depth, teeth }).filter(it => is_clear(it, :edge))
-  expect sprigs.filter(sprig => not looks_like_its_word(sprig)) == []
+  expect looking_wrong(sprigs_between_along(:teeth, Sprig { depth: each(0..=60) })) == []
 }
 
 test "the teeth that spoil a linear, entire leaf can be seen" {
@@ -67,7 +58,7 @@ test "every kind of edge looks like its word, at every width" {
     == []
 }
 
-test "so does every edge that's clear of the borders on a linear leaf, whatever its tip" (
+test "on a linear leaf with any tip, an edge that's clear of the borders looks like its word" (
   rough: Sprig,
 ) {
   sprig = Specimen.near(rough).sprig.turned(:width, each(4..=12))

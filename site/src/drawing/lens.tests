@@ -1,13 +1,12 @@
 // She names a tip by how it looks in the close-up, so these tests measure it there.
 import random
 
-import ../helpers { awkward_sprigs, tip_span }
-import ../rules/between { Between }
-import ../rules/borders { clear_range, is_clear }
+import ../rules/borders { clear_range }
 import ../rules/glossary { Term, stated, term_of, terms_for }
-import ../rules/notebook { Usage }
 import ../rules/plants { Plant }
+import ../rules/samples { awkward_sprigs, plant_sprigs, sprigs_between, sprigs_between_along }
 import ../rules/specimen { Specimen }
+import ./ruler { tip_span }
 
 fn seen_angle(sprig: Sprig) -> F64 { tip_span(leaf.outline_path(sprig), 2.0 * tip_radius(sprig)) }
 
@@ -23,7 +22,7 @@ test "an acute or obtuse tip looks like its word on any specimen" (rough: Sprig,
   expect looks_like(term, Specimen.near(rough.turned(:tip, rng.between(tips.low, tips.high))).sprig)
 }
 
-test "the sharpest and bluntest of each look like their word on the most awkward leaves" {
+test "the sharpest and bluntest acute or obtuse tips look like their word on awkward leaves" {
   term = each(Term.acute, Term.obtuse)
   sprig = Sprig {
     tip: each(clear_range(term, :tip).low, clear_range(term, :tip).high),
@@ -36,29 +35,24 @@ test "the sharpest and bluntest of each look like their word on the most awkward
   expect looks_like(term, sprig)
 }
 
-test "every plant's tip looks like its word, whichever of the five that is" (seed: u32) {
-  var rng = random.new(seed)
-  for plant in Plant.all {
-    for sprig in [Specimen.pick(plant, edit rng).sprig, Specimen.typical(plant).sprig] {
-      expect looks_like(term_of(sprig, :tip), sprig)
-    }
-  }
+fn looking_wrong(sprigs: [Sprig]) -> List<Sprig> {
+  sprigs.filter(it => not looks_like(term_of(it, :tip), it))
 }
 
-test "so does the tip of the most awkward specimen of each, hard or not" {
+test "every plant's tip looks like its word, whichever of the five that is" (seed: u32) {
+  expect looking_wrong(plant_sprigs(seed)) == []
+}
+
+test "each plant's most awkward tips look like its word, hard or not" {
   set_time_limit(120s)
   plant = Plant.all[each(0..Plant.all.size)]
   expect awkward_sprigs(plant).filter(sprig => not looks_like(plant.tip, sprig)) == []
 }
 
-test "so does the tip of a sprig between two meanings" (hers: Sprig) {
-  for term in terms_for(:tip) {
-    sprig = Between(Usage { term, sprig: hers }).specimen.sprig
-    expect looks_like(term_of(sprig, :tip), sprig)
-  }
+test "the sprig between two meanings of a tip looks like its word" (hers: Sprig) {
+  expect looking_wrong(sprigs_between(terms_for(:tip), hers)) == []
 }
 
-test "on the plain leaf of such a round, every tip that's clear of the borders looks like its word" {
-  sprigs = List.filled_by(291, step => Sprig { tip: 10 + step }).filter(it => is_clear(it, :tip))
-  expect sprigs.filter(sprig => not looks_like(term_of(sprig, :tip), sprig)).map(it => it.tip) == []
+test "every tip that a round between could show looks like its word" {
+  expect looking_wrong(sprigs_between_along(:tip, Sprig {})) == []
 }

@@ -1,7 +1,35 @@
-// Measures the cuts and teeth that a close-up shows. It works from the drawn path, and from the
-// path of the same leaf with a smooth edge, so it knows nothing of how the teeth were made.
+// Measures the tip, the cuts and the teeth that a close-up shows. It works from the drawn path, and
+// from the path of the same leaf with a smooth edge, so it knows nothing of how they were made.
 import ../rules/glossary { Term }
 import ./curve { Point, mix, point }
+
+// A path runs up the leaf's right side and down its left.
+data Outline { right: List<Point>, left: List<Point> }
+
+fn outline_of(path: Str) -> Outline {
+  points = path[1..path.size - 1].words().list().map(pair => {
+    [x, y] =
+      pair.split(',').list().filter_map(it => it.to_float()) else panic("{pair} isn't a point")
+    point(x, y)
+  })
+
+  Outline { right: points[..points.size / 2], left: points[points.size / 2..] }
+}
+
+// How wide a tip looks, in degrees: the angle from it to the two points of the outline that lie a
+// sixth of the close-up's width away.
+pub fn tip_span(outline_path: Str, close_up_width: F64) -> F64 {
+  left = outline_of(outline_path).left
+  (tip, reach) = (left[0], close_up_width / 6.0)
+  next = left.find_where(it => it.distance_to(tip) >= reach) else panic("the leaf is too small")
+  var within = left[next - 1], beyond = left[next]
+  for _ in 0..20 {
+    middle = within.toward(beyond, 0.5)
+    if middle.distance_to(tip) < reach { within = middle } else { beyond = middle }
+  }
+
+  2.0 * (tip.x - beyond.x).atan2(beyond.y - tip.y).to_degrees()
+}
 
 // `depth` is a percentage of the way to the midrib, and `size` a percentage of the close-up's
 // width.
@@ -51,8 +79,8 @@ data Place { along: F64, inset: F64, depth: F64 }
 const least_inset = 0.02
 
 pub fn close_up(outline_path: Str, smooth_path: Str, centre: Point, radius: F64) -> CloseUp {
-  smooth = right_side(smooth_path)
-  places = in_view(right_side(outline_path), centre, radius).map(it => place_of(it, smooth))
+  smooth = outline_of(smooth_path).right
+  places = in_view(outline_of(outline_path).right, centre, radius).map(it => place_of(it, smooth))
   bottoms = bottoms_of_cuts(places)
   CloseUp {
     cuts: bottoms.map(at => Cut {
@@ -64,16 +92,6 @@ pub fn close_up(outline_path: Str, smooth_path: Str, centre: Point, radius: F64)
       n => tooth(places[bottoms[n]..=bottoms[n + 1]]),
     ),
   }
-}
-
-// The path runs up the leaf's right side and down its left.
-fn right_side(path: Str) -> List<Point> {
-  pairs = path[1..path.size - 1].words().list()
-  pairs[..pairs.size / 2].map(pair => {
-    [x, y] =
-      pair.split(',').list().filter_map(it => it.to_float()) else panic("{pair} isn't a point")
-    point(x, y)
-  })
 }
 
 // The unbroken stretch of the edge that passes nearest to the middle of a round lens.

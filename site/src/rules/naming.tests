@@ -1,7 +1,7 @@
-import ../helpers { right_uses }
 import ./borders { example }
 import ./notebook { Usage }
 import ./round { Round }
+import ./samples { right_uses }
 
 // A notebook in which these words agree so far, and no other has any evidence.
 fn knowing(words: [Term]) -> Notebook { Notebook { usages: right_uses(words) } }

@@ -3,7 +3,7 @@ import test_tabs { BrowserTab, css, open_tab }
 import ../drawing/curve { point }
 import ../drawing/leaf
 import ../drawing/ruler
-import ../helpers { sprig_shown, tip_span }
+import ../helpers { sprig_shown }
 import ../rules/glossary { Term }
 import ../rules/sprig { Dial }
 import ../wording
@@ -98,7 +98,7 @@ test "on a linear leaf, the close-up shows an obtuse tip as obtuse and an acute 
   view_box = tab.attribute(css(".lenses > :first-child svg"), "viewBox") else panic("no close-up")
   width = view_box.words().list()[2].to_float() else panic("the close-up has no width")
   outline = tab.attribute(css(".lenses > :first-child .blade"), "d") else panic("no outline")
-  expect least <= tip_span(outline, width) <= most
+  expect least <= ruler.tip_span(outline, width) <= most
 }
 
 test "the close-up on the page shows each kind of edge as its word" {

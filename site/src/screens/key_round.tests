@@ -3,10 +3,11 @@ import test_tabs { BrowserTab, css, open_blank_tab, open_tab, wait }
 
 import ../drawing/leaf
 import ../helpers {
-  can_see_the_focus, open_with, plant_shown, right_uses, saved_notebook, skip_round, sprig_shown,
+  can_see_the_focus, open_with, plant_shown, saved_notebook, skip_round, sprig_shown,
 }
 import ../rules/glossary { Term }
 import ../rules/notebook { Notebook, Usage }
+import ../rules/samples { right_uses }
 import ../rules/sprig { Sprig }
 
 with test_tabs

@@ -2,9 +2,10 @@ import json
 import test_tabs { BrowserTab, css, open_tab, wait }
 
 import ../drawing/leaf
-import ../helpers { open_with, plant_shown, right_uses, saved_notebook, skip_round, sprig_shown }
+import ../helpers { open_with, plant_shown, saved_notebook, skip_round, sprig_shown }
 import ../rules/notebook { Notebook, Usage }
 import ../rules/plants { Plant }
+import ../rules/samples { right_uses }
 import ../rules/sprig { Sprig }
 
 with test_tabs

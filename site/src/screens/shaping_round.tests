@@ -1,9 +1,10 @@
 import test_tabs { BrowserTab, css, open_tab }
 
 import ../drawing/leaf
-import ../helpers { open_with, right_uses, saved_notebook, skip_round, sprig_shown }
+import ../helpers { open_with, saved_notebook, skip_round, sprig_shown }
 import ../rules/glossary { Term }
 import ../rules/notebook { Notebook, Usage }
+import ../rules/samples { right_uses }
 
 with test_tabs
 
