@@ -1,7 +1,9 @@
 import test_tabs { BrowserTab, css, open_blank_tab, open_tab }
 
 import ./drawing/leaf
-import ./helpers { can_see_the_focus, open_with, saved_notebook, skip_round, sprig_shown }
+import ./helpers {
+  can_see_the_focus, finding_shown, open_with, saved_notebook, skip_round, sprig_shown,
+}
 import ./rules/borders { example, is_clear }
 import ./rules/glossary { Term, term_of }
 import ./rules/notebook { Notebook, Usage }
@@ -46,8 +48,7 @@ test "a saved notebook is read whole, and written back in the same form" {
   tab.click("I don't know")
   expect tab.stored(:local, "notebook") == saved.replace(":11,", ":12,")
 
-  tab.click("Your meanings")
-  expect tab.texts(css("#word-serrate small")) == ["used for dentate"]
+  expect finding_shown(tab, :serrate) == "used for dentate"
   tab.click("Key")
   expect tab.texts(css(".ticked .plant")) == ["Cockies' tongues", "Coastal rice flower"]
 }
@@ -171,14 +172,14 @@ test "clicking about at random breaks nothing" {
   open_with([Usage { term: :lobed, sprig: Sprig {} }]).run_random_steps(150)
 }
 
-test "nor does it in a key round" {
+test "clicking about at random in a key round breaks nothing" {
   set_time_limit(120s)
   tab = open_with([], rounds_done: 9)
   expect tab.texts(css(".eyebrow")) == ["Round 10 · Key it out"]
   tab.run_random_steps(100)
 }
 
-test "both kinds of round can be played from the keyboard" {
+test "a shaping round and a naming round can be played from the keyboard" {
   tab = open_tab("/")
   tab.press_in("Leaf width", "left")
   expect sprig_shown(tab).width == 43

@@ -2,7 +2,7 @@
 import json
 import test_tabs { BrowserTab, css, open_blank_tab }
 
-import ./rules/glossary { term_of }
+import ./rules/glossary { Term, term_of }
 import ./rules/notebook { Notebook, Usage }
 import ./rules/plants { Plant }
 import ./rules/sprig { Feature, Sprig }
@@ -30,6 +30,13 @@ pub fn plant_shown(tab: BrowserTab) -> Plant {
 fn first_number(text: Str) -> Int {
   words = text.replace("%", " ").replace("°", " ")
   words.words().list().filter_map(word => word.to_int()).first() else panic("no number in {text}")
+}
+
+// Opens "Your meanings", and reads what it says under this word.
+pub fn finding_shown(tab: BrowserTab, term: Term) -> Text {
+  tab.click("Your meanings")
+  [finding] = tab.texts(css("#word-{term.name} small")) else panic("{term.name} isn't listed once")
+  finding
 }
 
 pub fn skip_round(tab: BrowserTab) {

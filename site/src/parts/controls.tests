@@ -1,6 +1,6 @@
 import test_tabs { BrowserTab, css }
 
-import ../helpers { open_on_a_phone, sprig_shown }
+import ../helpers { finding_shown, open_on_a_phone, sprig_shown }
 import ../rules/sprig { Dial }
 
 with test_tabs
@@ -33,11 +33,10 @@ test "a swipe that scrolls from a slider's track leaves her answer as it was" {
 
   tab.click("Check")
   expect tab.is_visible("That fits the description.")
-  tab.click("Your meanings")
-  expect tab.texts(css("#word-lanceolate small")) == ["agrees so far"]
+  expect finding_shown(tab, :lanceolate) == "agrees so far"
 }
 
-test "that swipe isn't an answer, and a sideways drag after it is" {
+test "a swipe that scrolls isn't an answer, and a sideways drag after it is" {
   tab = open_on_a_phone()
   swipe_up_from_leaf_width(tab)
   expect sprig_shown(tab).width == 44 and tab.is_disabled("Check")
@@ -86,7 +85,7 @@ test "no swipe that scrolls moves any dial, even for a moment, in a round or on 
   }
 }
 
-test "nor does a finger that joins a scroll or stops one, or a touch that's interrupted" {
+test "no dial is moved by a finger that joins a scroll or stops one, or by an interrupted touch" {
   tab = open_on_a_phone()
   before = (tab.screen(), settings(tab))
   tab.finger_down(css("#question"), 20.0, 10.0, finger: 2)

@@ -17,7 +17,7 @@ test "a plant's specimen has that plant's terms" (plant: Plant, seed: u32) {
   for feature in Feature.all { expect term_of(sprig, feature) == plant.term_for(feature) }
 }
 
-test "so does its most typical one" (plant: Plant) {
+test "a plant's most typical specimen has that plant's terms" (plant: Plant) {
   sprig = Specimen.typical(plant).sprig
   for feature in Feature.all { expect term_of(sprig, feature) == plant.term_for(feature) }
 }

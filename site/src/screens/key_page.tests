@@ -21,7 +21,7 @@ test "the key has 19 numbered couplets, and names each plant at the end of one l
   expect tab.is_visible("A plant that isn't among these twenty may still key out as one of them.")
 }
 
-test "it begins with the arrangement and then the edges, and Jarrah and Peppermint part at tips" {
+test "the key begins with arrangement and then edges, and Jarrah and Peppermint part at tips" {
   tab = open_key()
   expect tab.texts(css("#couplet-1 .wording")) == ["Leaves alternate", "Leaves opposite or whorled"]
   expect tab.texts(css("#couplet-1 .goes-to")) == ["go to 2", "go to 13"]

@@ -3,7 +3,7 @@ import test_tabs { BrowserTab, css, open_blank_tab, open_tab, wait }
 
 import ../drawing/leaf
 import ../helpers {
-  can_see_the_focus, open_with, plant_shown, saved_notebook, skip_round, sprig_shown,
+  can_see_the_focus, finding_shown, open_with, plant_shown, saved_notebook, skip_round, sprig_shown,
 }
 import ../rules/glossary { Term }
 import ../rules/notebook { Notebook, Usage }
@@ -188,8 +188,7 @@ test "only the first wrong lead is marked, and its one word is noted for the spr
 
   expect saved_notebook(tab)
     == Notebook { usages: [Usage { term: :alternate, sprig }], rounds_done: 7 }
-  tab.click("Your meanings")
-  expect tab.texts(css("#word-alternate small")) == ["used for opposite"]
+  expect finding_shown(tab, :alternate) == "used for opposite"
 
   tab.click("Practise")
   tab.click("Next sprig")

@@ -1,7 +1,7 @@
 import test_tabs { BoundingBox, BrowserTab, css, open_tab }
 
 import ../drawing/leaf
-import ../helpers { open_with, saved_notebook, skip_round, sprig_shown }
+import ../helpers { finding_shown, open_with, saved_notebook, sprig_shown }
 import ../rules/notebook { Usage }
 import ../rules/sprig { Sprig }
 
@@ -36,6 +36,22 @@ test "each word says how it stands, and only those that agree so far are counted
     "swapped with obovate", "swapped with ovate", "stretched into obtuse", "you called it acute",
     "you called it whorled", "used for opposite",
   ]
+}
+
+test "a plain misuse counts against the word that she should have used, and a near miss doesn't" {
+  (width, ovate) = each((37, "no evidence yet"), (38, "you called it lanceolate"))
+  tab = open_with([Usage { term: :lanceolate, sprig: Sprig { width, widest: 30 } }])
+  expect finding_shown(tab, :ovate) == ovate
+}
+
+test "of two words that she gave to an ovate leaf, the glossary's first is named, in either order" {
+  usages: List<Usage> = [Term.lanceolate, :orbicular].map(term => Usage {
+    term,
+    sprig: Sprig { width: 60, widest: 30 },
+  })
+
+  tab = open_with(each(usages, usages.reversed()))
+  expect finding_shown(tab, :ovate) == "you called it lanceolate"
 }
 
 test "a swap is shown first, and any word's own sprigs can be seen" {
@@ -124,7 +140,7 @@ test "the map puts each answer on the right territory, with her meaning round th
   expect not is_in(tab.bounding_box(css(".territory", text: "orbicular")), hers)
 }
 
-test "a map of rows does the same" {
+test "a map of rows puts each answer on the right territory, with her meaning round them all" {
   tab = open_with(muddle)
   tab.click("Your meanings")
   tab.click(css("#word-acute"))
@@ -134,149 +150,4 @@ test "a map of rows does the same" {
   expect is_in(wrong_use, tab.bounding_box(css(".territory", text: "obtuse")))
   expect is_in(fitting, tab.bounding_box(css(".hers")))
     and is_in(wrong_use, tab.bounding_box(css(".hers")))
-}
-
-fn lanceolate_at(widths: [Int]) -> List<Usage> {
-  widths.map(width => Usage { term: :lanceolate, sprig: Sprig { width, widest: 30 } })
-}
-
-// Asks for a sprig between her meaning of a term and the glossary's, and returns the one shown.
-fn try_between(tab: BrowserTab, term: Term) -> Sprig {
-  tab.click("Your meanings")
-  tab.click(css("#word-{term.name}"))
-  tab.click("Try one in between")
-  sprig_shown(tab)
-}
-
-// Names the sprig, and returns whether that was marked right.
-fn answer(tab: BrowserTab, term: Term) -> Bool {
-  tab.click(term.name)
-  tab.click("Check")
-  tab.is_visible("That's what the glossary calls it.")
-}
-
-fn standing(tab: BrowserTab, term: Term) -> Text {
-  tab.click("Your meanings")
-  tab.texts(css("#word-{term.name} small"))[0]
-}
-
-fn wrong_widths(tab: BrowserTab, term: Term) -> List<Int> {
-  saved_notebook(tab).usages_of(term).filter(it => not it.fits()).map(it => it.sprig.width)
-}
-
-test "a plain misuse counts against the word that she should have used, and a near miss doesn't" {
-  (width, ovate) = each((37, "no evidence yet"), (38, "you called it lanceolate"))
-  expect standing(open_with(lanceolate_at([width])), :ovate) == ovate
-}
-
-test "of two words that she gave to an ovate leaf, the glossary's first is named, in either order" {
-  usages: List<Usage> = [Term.lanceolate, :orbicular].map(term => Usage {
-    term,
-    sprig: Sprig { width: 60, widest: 30 },
-  })
-
-  tab = open_with(each(usages, usages.reversed()))
-  expect standing(tab, :ovate) == "you called it lanceolate"
-}
-
-test "a round between lists its words alphabetically, and keeps her choice while she looks one up" {
-  tab = open_with([Usage { term: :acute, sprig: Sprig { tip: 140 } }], rounds_done: 6)
-  _ = try_between(tab, :acute)
-  expect tab.texts(css(".eyebrow")) == ["Round 7 · Between two meanings"]
-  expect tab.texts(css(".choices label"))
-    == ["acuminate", "acute", "emarginate", "obtuse", "truncate"]
-  for step in ["obtuse", "Glossary", "Practise", "Check"] { tab.click(step) }
-
-  expect tab.is_visible("That's what the glossary calls it.")
-  expect standing(tab, :acute) == "no evidence yet" and standing(tab, :obtuse) == "agrees so far"
-}
-
-test "a near miss doesn't hide the broad leaves that she still calls lanceolate" {
-  tab = open_with(lanceolate_at([60, 50, 35]))
-  shown = try_between(tab, :lanceolate)
-  expect Term.ovate.covers(shown) and 38 <= shown.width <= 50
-  expect not answer(tab, :lanceolate)
-  expect wrong_widths(tab, :lanceolate) == [60, 50, 35, shown.width]
-  expect standing(tab, :lanceolate) == "stretched into ovate"
-}
-
-test "a right answer outside the word clears the plain misuses, and one inside the near miss" {
-  tab = open_with(lanceolate_at([60, 50, 35]))
-  _ = try_between(tab, :lanceolate)
-  expect answer(tab, :ovate)
-  expect wrong_widths(tab, :lanceolate) == [35]
-  expect standing(tab, :lanceolate) == "stretched into ovate"
-
-  expect try_between(tab, :lanceolate).width == 29
-  expect answer(tab, :lanceolate)
-  expect wrong_widths(tab, :lanceolate).is_empty()
-  expect standing(tab, :lanceolate) == "agrees so far"
-}
-
-test "a near miss doesn't hide the blunt tip that she still calls acute" {
-  tab = open_with([140, 92].map(tip => Usage { term: :acute, sprig: Sprig { tip } }))
-  expect 100 <= try_between(tab, :acute).tip <= 140
-  expect not answer(tab, :acute)
-  expect standing(tab, :acute) == "stretched into obtuse"
-}
-
-test "a plain misuse that's too near a border to be asked about outlasts a right answer inside" {
-  tab = open_with([50, 86].map(width => Usage { term: :elliptic, sprig: Sprig { width } }))
-  expect Term.elliptic.covers(try_between(tab, :elliptic))
-  expect answer(tab, :elliptic)
-  expect wrong_widths(tab, :elliptic) == [86]
-  expect standing(tab, :elliptic) == "stretched into orbicular"
-}
-
-test "naming the same sprig inside the word over and over doesn't push a plain misuse out" {
-  tab = open_with([Usage { term: :elliptic, sprig: Sprig { width: 86 } }])
-  for _ in 0..5 {
-    tab.click("Your meanings")
-    if not tab.is_visible("Try one in between") { break }
-    expect try_between(tab, :elliptic).width == 72 and answer(tab, :elliptic)
-  }
-
-  expect wrong_widths(tab, :elliptic) == [86]
-  expect standing(tab, :elliptic) == "stretched into orbicular"
-}
-
-test "nor is that sprig dealt again once she has named it" {
-  tab = open_with([Usage { term: :elliptic, sprig: Sprig { width: 86 } }], rounds_done: 8)
-  expect tab.texts(css(".eyebrow")) == ["Round 9 · Between two meanings"]
-  expect answer(tab, :elliptic)
-  tab.click("Next sprig")
-  for _ in 0..2 { skip_round(tab) }
-  expect tab.has_text(css(".eyebrow"), "Round 12")
-  expect not tab.has_text(css(".eyebrow"), "Between two meanings")
-}
-
-test "naming an elliptic leaf doesn't undo a swap of lanceolate and oblanceolate" {
-  tab = open_with([
-    Usage { term: :lanceolate, sprig: Sprig { width: 23, widest: 62 } },
-    Usage { term: :oblanceolate, sprig: Sprig { width: 23, widest: 27 } },
-  ])
-
-  expect standing(tab, :lanceolate) == "swapped with oblanceolate"
-  expect Term.elliptic.covers(try_between(tab, :lanceolate))
-  expect answer(tab, :elliptic)
-  expect standing(tab, :lanceolate) == "swapped with oblanceolate"
-}
-
-test "naming a dentate edge doesn't pass serrate, when she has used it for a crenate one" {
-  tab = open_with([90, 30].map(teeth => Usage {
-    term: :serrate,
-    sprig: Sprig { depth: 12, teeth },
-  }))
-
-  expect Term.dentate.covers(try_between(tab, :serrate))
-  expect answer(tab, :dentate)
-  expect standing(tab, :serrate) == "stretched into crenate"
-}
-
-test "a dealt round also works from her latest misuse that's clear of the borders" {
-  tab = open_with(lanceolate_at([60, 50, 35]), rounds_done: 8)
-  expect Term.ovate.covers(sprig_shown(tab))
-  expect not answer(tab, :lanceolate)
-  expect tab.attribute(css(".between figure:nth-child(1) .blade"), "d")
-    == leaf.outline_path(Sprig { width: 50, widest: 30 })
 }

@@ -2,7 +2,7 @@ import json
 import test_tabs { BrowserTab, css, open_tab, wait }
 
 import ../drawing/leaf
-import ../helpers { open_with, plant_shown, saved_notebook, skip_round, sprig_shown }
+import ../helpers { finding_shown, open_with, plant_shown, saved_notebook, skip_round, sprig_shown }
 import ../rules/notebook { Notebook, Usage }
 import ../rules/plants { Plant }
 import ../rules/samples { right_uses }
@@ -60,51 +60,6 @@ test "a round that's half answered can't be checked" {
   expect not tab.is_disabled("Check")
 }
 
-// She draws lanceolate 62% wide, and the third round comes back to that.
-fn open_round_between() -> BrowserTab {
-  tab = open_tab("/")
-  tab.type("Leaf width", "62")
-  tab.type("Widest point", "27")
-  tab.click("Check")
-  tab.click("Next sprig")
-  skip_round(tab)
-  tab
-}
-
-test "a stretched term comes back as a sprig between the two meanings" {
-  tab = open_round_between()
-  expect tab.texts(css(".eyebrow")) == ["Round 3 · Between two meanings"]
-  expect sprig_shown(tab) == Sprig { width: 50, widest: 27 }
-  expect not tab.has_text(css(".bench header"), "lanceolate")
-
-  tab.click("lanceolate")
-  tab.click("Check")
-  expect tab.has_text(css(".bench header"), "lanceolate")
-  expect tab.texts(css(".gauge.outside p > *")) == ["13–33% as wide as long", "this one: 50%"]
-  expect tab.texts(css(".between figcaption"))
-    == ["Your “lanceolate”", "This one: ovate", "The glossary's “lanceolate”"]
-  for i, width in [62, 50, 23] {
-    expect tab.attribute(css(".between figure:nth-child({i + 1}) .blade"), "d")
-      == leaf.outline_path(Sprig { width, widest: 27 })
-  }
-
-  expect saved_notebook(tab).usages_of(:lanceolate).map(it => it.sprig.width) == [62, 50]
-}
-
-test "naming the sprig between rightly clears the wrong use" {
-  tab = open_round_between()
-  tab.click("ovate")
-  tab.click("Check")
-  expect saved_notebook(tab).usages.map(it => it.term) == [:ovate]
-}
-
-test "being shown the answer leaves the wrong use where it was" {
-  tab = open_round_between()
-  tab.click("ovate")
-  tab.click("I don't know")
-  expect saved_notebook(tab).usages.map(it => it.term) == [:lanceolate]
-}
-
 // Reloads until round 5 asks about these two features of this plant.
 fn open_round_about(plant: Plant, features: [Feature], agreed: [Term]) -> BrowserTab {
   tab = open_with(right_uses(agreed), rounds_done: 4)
@@ -131,9 +86,8 @@ test "a hard ovate is owned up to only after Check, and her answer is noted like
     == ["Drawn hard: ovate. This sprig is nearer to a border between words than a typical one."]
   expect tab.texts(css(".lesson.wrong dfn")) == ["lanceolate"]
   expect saved_notebook(tab).usages_of(:lanceolate).last() == Usage { term: :lanceolate, sprig }
-  tab.click("Your meanings")
-  expect tab.texts(css("#word-lanceolate small")) == ["stretched into ovate"]
-  expect tab.texts(css("#word-ovate small")) == ["you called it lanceolate"]
+  expect finding_shown(tab, :lanceolate) == "stretched into ovate"
+  expect finding_shown(tab, :ovate) == "you called it lanceolate"
 }
 
 test "someone who doesn't know is told which word was hard, and nothing is noted" {

@@ -1,7 +1,7 @@
 import test_tabs { BrowserTab, css, open_tab }
 
 import ../drawing/leaf
-import ../helpers { open_with, saved_notebook, skip_round, sprig_shown }
+import ../helpers { finding_shown, open_with, saved_notebook, skip_round, sprig_shown }
 import ../rules/glossary { Term }
 import ../rules/notebook { Notebook, Usage }
 import ../rules/samples { right_uses }
@@ -72,8 +72,7 @@ test "she can give the leaf that the round began with, by moving one of its slid
   expect sprig_shown(tab) == Sprig { width: 44, widest: 50 } and tab.is_enabled("Check")
   tab.click("Check")
   expect tab.is_visible("That doesn't fit the description.")
-  tab.click("Your meanings")
-  expect tab.texts(css("#word-lanceolate small")) == ["used for elliptic"]
+  expect finding_shown(tab, :lanceolate) == "used for elliptic"
 }
 
 test "someone who doesn't know is shown a sprig that fits" {
