@@ -16,6 +16,42 @@ fn answer_first_round(tab: BrowserTab, width: Int) {
   tab.click("Check")
 }
 
+// Presses a slider's track, this share of the way along.
+fn press_track(tab: BrowserTab, slider: Str, share: F64) {
+  track = tab.bounding_box(slider)
+  tab.point_at(slider, track.width * share, track.height / 2.0)
+  tab.pointer_down()
+  tab.pointer_up()
+}
+
+test "the README's first round goes as it says" {
+  tab = open_tab("/")
+  expect tab.is_visible("Leaves lanceolate.")
+  press_track(tab, "Widest point", 0.01)
+  tab.click("Check")
+  expect tab.texts(css("#verdict, .remark"))
+    == ["That doesn't fit the description.", "What you drew is ovate."]
+  expect tab.texts(css(".gauge.outside p > *")) == ["13–33% as wide as long", "yours: 44%"]
+
+  expect finding_shown(tab, :lanceolate) == "used for ovate"
+  tab.click("Try one in between")
+  expect tab.is_visible("How would a key describe this sprig?")
+  tab.click("ovate")
+  tab.click("Check")
+  expect tab.is_visible("That's what the glossary calls it.")
+  expect finding_shown(tab, :lanceolate) == "no evidence yet"
+  expect finding_shown(tab, :ovate) == "agrees so far"
+}
+
+test "the README's right answer to the first round fits" {
+  tab = open_tab("/")
+  press_track(tab, "Widest point", 0.01)
+  press_track(tab, "Leaf width", 0.2)
+  expect 20 <= sprig_shown(tab).width <= 26
+  tab.click("Check")
+  expect tab.is_visible("That fits the description.")
+}
+
 test "an answer is saved once, and the drill goes on from there after a reload" {
   tab = open_tab("/")
   answer_first_round(tab, 60)
