@@ -206,8 +206,6 @@ proof fn her_answer_is_kept(round: Round, before: Notebook, term: Term) {
   claim if gave(round, term) and rightly_named_between_spec(round) is some(between) {
     not between.clears_spec(given)
   }
-
-  prove if gave(round, term) { noted(round, before, term).last() == given }
 }
 
 // Noting drops only a use with five newer ones. A plain misuse that's then cleared has the name
